@@ -1,0 +1,103 @@
+// Places in the tree, and when two of them can affect each other.
+import shlex
+
+// The names that lead from the top of the tree to an article or a folder. A branch also stands for
+// everything below it, so the empty branch is the whole tree.
+pub type Branch = List<Text>
+
+const max_name_bytes = 255  // Linux allows no more.
+
+// Reads a path such as a/b, which may end with a slash, or a dot for the whole tree. Each branch
+// has only one list of names, so branches can be compared without asking the disk.
+pub fn parse(path: Str) -> Branch? {
+  claim if result is some(branch) {
+    every name in branch {
+      name != "" and name != "." and name != ".." and not name.has('/')
+    }
+  }
+
+  var branch = Branch()
+  if path == "." { return branch }
+  for name in path.trim_suffix("/").split('/') {
+    if not is_name(name) { return none }
+    branch.push(name)
+  }
+
+  branch
+}
+
+fn is_name(name: Str) -> Bool {
+  1 <= name.size <= max_name_bytes
+    and name != "."
+    and name != ".."
+    and not name.has('/')
+    and name.bytes.all(byte => byte >= ' ' and byte != 0x7f)
+}
+
+// Returns the branch's path from the top of the tree, which is empty for the top itself.
+pub fn path(branch: [Text]) -> Text { branch.join("/") }
+
+// Returns the branch as it's written in an index or a batch.
+pub fn quoted(branch: [Text]) -> Text {
+  if branch.is_empty() { "." } else { shlex.quote(path(branch)) }
+}
+
+// `inner` is `outer`, or lies below it.
+pub spec fn is_within(inner: [Text], outer: [Text]) -> Bool {
+  outer.size <= inner.size and inner[..outer.size] == outer
+}
+
+// Two branches share a place only if one of them contains the other.
+pub spec fn overlap(a: [Text], b: [Text]) -> Bool { is_within(a, b) or is_within(b, a) }
+
+// A set of branches that can say whether another overlaps any of them, with one lookup for each of
+// its names. `parents` has every folder that's above a member.
+pub type Region { pub readonly members: Set<Branch>, parents: Set<Branch> }
+  claim every member in @members {
+    every depth in 0..member.size { @parents.has(member[..depth]) }
+  }
+  claim every parent in @parents {
+    any member in @members { is_within(member, parent) }
+  }
+
+pub fn Region.new() -> Region {
+  claim every branch: Branch { not result.members.has(branch) }
+
+  Region { members: Set(), parents: Set() }
+}
+
+pub fn Region.add(edit self, branch: Branch) {
+  claim every other: Branch {
+    @members.has(other) == (other == branch or (old @members).has(other))
+  }
+
+  @members.add(branch)
+  add_parents(edit @parents, branch)
+}
+
+// Adds every folder above the branch, including the top of the tree.
+pub fn add_parents(edit folders: Set<Branch>, branch: Branch) {
+  claim every depth in 0..branch.size { folders.has(branch[..depth]) }
+  claim every folder in old folders { folders.has(folder) }
+  claim every folder in folders { (old folders).has(folder) or is_within(branch, folder) }
+
+  for depth in 0..branch.size {
+    invariant every above in 0..depth { folders.has(branch[..above]) }
+    invariant every folder in old folders { folders.has(folder) }
+    invariant every folder in folders { (old folders).has(folder) or is_within(branch, folder) }
+
+    folders.add(branch[..depth])
+  }
+}
+
+pub fn Region.overlaps(self, branch: Branch) -> Bool {
+  claim result == any member in @members { overlap(member, branch) }
+
+  for depth in 0..branch.size {
+    invariant every member in @members { member.size >= depth or not is_within(branch, member) }
+
+    if @members.has(branch[..depth]) { return true }
+  }
+
+  @members.has(branch) or @parents.has(branch)
+}

@@ -1,0 +1,28 @@
+test "a path is read as its names" {
+  expect parse("journals/The Lancet/1.xml") == ["journals", "The Lancet", "1.xml"]
+  expect parse("journals/") == ["journals"]
+  expect parse(".")?.size == 0
+  expect parse("n".repeat(255)) is not none
+}
+
+test "a path that could leave the tree, or spell a branch in a second way, is refused" {
+  expect parse(each("", "/", "/a", "a//b", "a//", "./a", "a/.", "..", "a/../b")) is none
+}
+
+test "a name that Linux can't store, or that can't be printed, is refused" {
+  expect parse(each("n".repeat(256), "a\nb", "a\u{0}b", "a\u{7f}")) is none
+}
+
+// One name begins with the other, which doesn't make them overlap.
+type Name = a | ab
+
+test "a region overlaps the branches above, at and below its members" (
+  members: List<List<Name>>,
+  probe: List<Name>,
+) {
+  var region = Region.new()
+  for member in members { region.add(member.map(name => "{name.name}")) }
+
+  expected = members.any(member => member.starts_with(probe) or probe.starts_with(member))
+  expect region.overlaps(probe.map(name => "{name.name}")) == expected
+}
