@@ -75,6 +75,20 @@ pub fn Region.add(edit self, branch: Branch) {
   add_parents(edit @parents, branch)
 }
 
+pub fn Region.add_all(edit self, added: [Branch]) {
+  claim every other: Branch {
+    @members.has(other) == (added.has(other) or (old @members).has(other))
+  }
+
+  for at, branch in added {
+    invariant every other: Branch {
+      @members.has(other) == (added[..at].has(other) or (old @members).has(other))
+    }
+
+    @add(branch)
+  }
+}
+
 // Adds every folder above the branch, including the top of the tree.
 pub fn add_parents(edit folders: Set<Branch>, branch: Branch) {
   claim every depth in 0..branch.size { folders.has(branch[..depth]) }
@@ -100,4 +114,10 @@ pub fn Region.overlaps(self, branch: Branch) -> Bool {
   }
 
   @members.has(branch) or @parents.has(branch)
+}
+
+pub fn Region.overlaps_any(self, others: [Branch]) -> Bool {
+  claim result == any member in @members { any other in others { overlap(member, other) } }
+
+  others.any(other => @overlaps(other))
 }
