@@ -117,7 +117,9 @@ pub fn Region.overlaps(self, branch: Branch) -> Bool {
 }
 
 pub fn Region.overlaps_any(self, others: [Branch]) -> Bool {
-  claim result == any member in @members { any other in others { overlap(member, other) } }
+  claim result == any member in @members {
+    any other in others { overlap(member, other) }
+  }
 
   others.any(other => @overlaps(other))
 }

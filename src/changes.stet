@@ -14,6 +14,10 @@ pub fn Change.target(self) -> read Branch {
 
 // Returns the branches that the change looks at and may alter.
 pub fn Change.branches(self) -> List<Branch> {
+  claim every branch: Branch {
+    result.has(branch) == (branch == @path or branch == @target())
+  }
+
   if @action is :move(to) { [@path, to] } else { [@path] }
 }
 

@@ -1,0 +1,244 @@
+// The lemmas for src/reordering.stet, from two changes up to a whole schedule.
+part of reordering
+
+spec fn avoids(change: Change, branch: [Text]) -> Bool {
+  not overlap(change.path, branch) and not overlap(change.target(), branch)
+}
+
+spec fn independent(a: Change, b: Change) -> Bool { avoids(a, b.path) and avoids(a, b.target()) }
+
+proof fn leaves_alone(
+  start: Tree,
+  history: [Change],
+  change: Change,
+  branch: [Text],
+  path: [Text],
+) {
+  require avoids(change, branch), is_within(path, branch)
+  claim node(start, history + [change], path) == node(start, history, path)
+}
+
+proof fn keeps_article_above(
+  start: Tree,
+  history: [Change],
+  change: Change,
+  branch: [Text],
+  depth: Int,
+) {
+  require avoids(change, branch), 0 <= depth < branch.size
+  claim (node(start, history + [change], branch[..depth]) is :article(_))
+    == (node(start, history, branch[..depth]) is :article(_))
+}
+
+proof fn keeps_site(start: Tree, history: [Change], change: Change, branch: [Text]) {
+  require avoids(change, branch)
+  claim site(start, history + [change], branch) == site(start, history, branch)
+
+  leaves_alone(start, history, change, branch, branch)
+  prove every depth in 0..branch.size {
+    (node(start, history + [change], branch[..depth]) is :article(_))
+      == (node(start, history, branch[..depth]) is :article(_))
+  } by {
+    keeps_article_above(start, history, change, branch, depth)
+  }
+}
+
+proof fn swap_at(start: Tree, history: [Change], a: Change, b: Change, path: [Text]) {
+  require independent(a, b)
+  claim node(start, history + [a] + [b], path) == node(start, history + [b] + [a], path)
+
+  keeps_site(start, history, a, b.path)
+  keeps_site(start, history, a, b.target())
+  keeps_site(start, history, b, a.path)
+  keeps_site(start, history, b, a.target())
+  if is_within(path, b.target()) {
+    leaves_alone(start, history, a, b.path, b.path + path[b.target().size..])
+  }
+
+  if is_within(path, a.target()) {
+    leaves_alone(start, history, b, a.path, a.path + path[a.target().size..])
+  }
+}
+
+proof fn same_node_after(start: Tree, a: [Change], b: [Change], change: Change, path: [Text]) {
+  require same_tree(start, a, b)
+  claim node(start, a + [change], path) == node(start, b + [change], path)
+
+  same_site(start, a, b, change.path)
+  same_site(start, a, b, change.target())
+  same_node(start, a, b, path)
+  if is_within(path, change.target()) {
+    same_node(start, a, b, change.path + path[change.target().size..])
+  }
+}
+
+proof fn same_node(start: Tree, a: [Change], b: [Change], path: [Text]) {
+  require same_tree(start, a, b)
+  claim node(start, a, path) == node(start, b, path)
+
+  place = Place { names: path }
+  prove node(start, a, place.names) == node(start, b, place.names)
+}
+
+proof fn same_site(start: Tree, a: [Change], b: [Change], path: [Text]) {
+  require same_tree(start, a, b)
+  claim site(start, a, path) == site(start, b, path)
+
+  same_node(start, a, b, path)
+  prove every depth in 0..path.size {
+    node(start, a, path[..depth]) == node(start, b, path[..depth])
+  } by {
+    same_node(start, a, b, path[..depth])
+  }
+}
+
+proof fn same_tree_after(start: Tree, a: [Change], b: [Change], more: [Change]) {
+  require same_tree(start, a, b)
+  claim same_tree(start, a + more, b + more)
+
+  if more.last() is some(last) {
+    rest = more[..more.size - 1]
+    same_tree_after(start, a, b, rest)
+    prove a + more == a + rest + [last] and b + more == b + rest + [last]
+    prove every place: Place {
+      node(start, a + more, place.names) == node(start, b + more, place.names)
+    } by {
+      same_node_after(start, a + rest, b + rest, last, place.names)
+    }
+  }
+}
+
+proof fn one_overtakes(start: Tree, history: [Change], held: [Change], change: Change) {
+  require every other in held { independent(other, change) }
+  claim same_tree(start, history + held + [change], history + [change] + held)
+
+  if held.last() is some(last) {
+    rest = held[..held.size - 1]
+    one_overtakes(start, history, rest, change)
+    same_tree_after(start, history + rest + [change], history + [change] + rest, [last])
+    prove history + held + [change] == history + rest + [last] + [change]
+    prove history + [change] + held == history + [change] + rest + [last]
+    prove every place: Place {
+      node(start, history + rest + [last] + [change], place.names)
+        == node(start, history + rest + [change] + [last], place.names)
+    } by {
+      swap_at(start, history + rest, last, change, place.names)
+    }
+  }
+}
+
+proof fn many_overtake(start: Tree, history: [Change], held: [Change], ahead: [Change]) {
+  require every change in ahead {
+    every other in held { independent(other, change) }
+  }
+
+  claim same_tree(start, history + held + ahead, history + ahead + held)
+
+  if ahead.last() is some(last) {
+    rest = ahead[..ahead.size - 1]
+    many_overtake(start, history, held, rest)
+    same_tree_after(start, history + held + rest, history + rest + held, [last])
+    one_overtakes(start, history + rest, held, last)
+    prove history + held + ahead == history + held + rest + [last]
+    prove history + ahead + held == history + rest + [last] + held
+  }
+}
+
+proof fn overlap_widens(a: [Text], outer_a: [Text], b: [Text], outer_b: [Text]) {
+  require is_within(a, outer_a), is_within(b, outer_b), overlap(a, b)
+  claim overlap(outer_a, outer_b)
+}
+
+proof fn covered_apart(first: Step, a: [Text], second: Step, b: [Text]) {
+  require covers(first, a), covers(second, b), not schedule.clash(first, second)
+  claim not overlap(a, b)
+
+  if first.branches.first_where(outer => is_within(a, outer)) is some(outer_a)
+      and second.branches.first_where(outer => is_within(b, outer)) is some(outer_b)
+      and overlap(a, b) {
+    overlap_widens(a, outer_a, b, outer_b)
+  }
+}
+
+proof fn overtakes_only_independent(
+  steps: [Step],
+  work: [List<Change>],
+  waits: [Bool],
+  count: Int,
+  at: Int,
+  change: Change,
+) {
+  require is_as_announced(steps, work), is_schedule(steps, waits)
+  require 0 <= count <= at < steps.size, not waits[at], work[at].has(change)
+  claim every other in those(work, waits, count, true) { independent(other, change) }
+
+  if count > 0 {
+    overtakes_only_independent(steps, work, waits, count - 1, at, change)
+    if waits[count - 1] {
+      prove not schedule.clash(steps[count - 1], steps[at])
+      prove every other in work[count - 1] { independent(other, change) } by {
+        covered_apart(steps[count - 1], other.path, steps[at], change.path)
+        covered_apart(steps[count - 1], other.path, steps[at], change.target())
+        covered_apart(steps[count - 1], other.target(), steps[at], change.path)
+        covered_apart(steps[count - 1], other.target(), steps[at], change.target())
+      }
+    }
+  }
+}
+
+proof fn split_keeps_tree(
+  start: Tree,
+  done: [Change],
+  steps: [Step],
+  work: [List<Change>],
+  waits: [Bool],
+  count: Int,
+) {
+  require is_as_announced(steps, work), is_schedule(steps, waits), 0 <= count <= steps.size
+  claim same_tree(
+    start,
+    done + those(work, waits, count, false) + those(work, waits, count, true),
+    done + in_order(work, count),
+  )
+
+  if count > 0 {
+    at = count - 1
+    ahead = those(work, waits, at, false)
+    held = those(work, waits, at, true)
+    split_keeps_tree(start, done, steps, work, waits, at)
+    same_tree_after(start, done + ahead + held, done + in_order(work, at), work[at])
+    prove done + in_order(work, count) == done + in_order(work, at) + work[at]
+    if waits[at] {
+      prove done + those(work, waits, count, false) + those(work, waits, count, true)
+        == done + ahead + held + work[at]
+    } else {
+      prove every change in work[at] {
+        every other in held { independent(other, change) }
+      } by {
+        overtakes_only_independent(steps, work, waits, at, at, change)
+      }
+
+      many_overtake(start, done + ahead, held, work[at])
+      prove done + those(work, waits, count, false) + those(work, waits, count, true)
+        == done + ahead + work[at] + held
+    }
+  }
+}
+
+proof fn all_leave_alone(
+  start: Tree,
+  history: [Change],
+  late: [Change],
+  branch: [Text],
+  path: [Text],
+) {
+  require every change in late { avoids(change, branch) }, is_within(path, branch)
+  claim node(start, history + late, path) == node(start, history, path)
+
+  if late.last() is some(last) {
+    rest = late[..late.size - 1]
+    all_leave_alone(start, history, rest, branch, path)
+    leaves_alone(start, history + rest, last, branch, path)
+    prove history + late == history + rest + [last]
+  }
+}

@@ -1,0 +1,136 @@
+// The proof that going ahead is harmless. It's about a model of the tree, and none of it is built.
+import ./branches { Branch, is_within, overlap }
+import ./changes { Change, Site }
+import ./schedule { Step, is_schedule }
+
+part proofs/reordering
+
+// An article is known by the file that it came from.
+pub type Node = nothing | folder | article(Branch)
+
+// A path of any length, since moves can make one as deep as they like.
+pub spec data Place { names: List<Text> }
+
+pub type Tree = SpecMap<Place, Node>
+
+// Returns what's at `path` once the changes in `history` have been applied to the tree `start`.
+pub spec fn node(start: Tree, history: [Change], path: [Text]) -> Node {
+  decreases (history.size, 0)
+
+  change = history.last() else return start.get(Place { names: path }) else :nothing
+  before = history[..history.size - 1]
+  if not takes_effect(start, before, change) { return node(start, before, path) }
+  if is_within(path, change.target()) {
+    return match change.action {
+      :add(file) | :replace(file) => if path.size == change.path.size {
+        :article(file)
+      } else {
+        :nothing
+      }
+      :move(to) => node(start, before, change.path + path[to.size..])
+      :remove => :nothing
+    }
+  }
+
+  if is_within(path, change.path) { return :nothing }
+  if is_within(change.target(), path) and change.action is not :remove { return :folder }
+  node(start, before, path)
+}
+
+pub spec fn takes_effect(start: Tree, history: [Change], change: Change) -> Bool {
+  decreases (history.size, 3)
+
+  at_path = site(start, history, change.path)
+  at_target = site(start, history, change.target())
+  changes.obstacle(change.action, at_path, at_target) is none
+}
+
+pub spec fn site(start: Tree, history: [Change], path: [Text]) -> Site {
+  decreases (history.size, 2)
+
+  if is_below_article(start, history, path) { return :below_article }
+  match node(start, history, path) {
+    :nothing => :vacant
+    :folder => :folder
+    :article(_) => :article
+  }
+}
+
+pub spec fn is_below_article(start: Tree, history: [Change], path: [Text]) -> Bool {
+  decreases (history.size, 1)
+
+  any depth in 0..path.size { node(start, history, path[..depth]) is :article(_) }
+}
+
+pub spec fn same_tree(start: Tree, a: [Change], b: [Change]) -> Bool {
+  every place: Place { node(start, a, place.names) == node(start, b, place.names) }
+}
+
+// `work` has the changes that each step turns out to hold, and each keeps to its step's branches.
+pub spec fn is_as_announced(steps: [Step], work: [List<Change>]) -> Bool {
+  work.size == steps.size and every at in 0..steps.size {
+    every change in work[at] {
+      covers(steps[at], change.path) and covers(steps[at], change.target())
+    }
+  }
+}
+
+pub spec fn covers(step: Step, path: [Text]) -> Bool {
+  any branch in step.branches { is_within(path, branch) }
+}
+
+// The changes of the first `count` steps.
+pub spec fn in_order(work: [List<Change>], count: Int) -> [Change] {
+  if not (0 < count <= work.size) { return [] }
+  in_order(work, count - 1) + work[count - 1]
+}
+
+// The same, for just the steps that wait, or just those that don't.
+pub spec fn those(work: [List<Change>], waits: [Bool], count: Int, waiting: Bool) -> [Change] {
+  if not (0 < count <= work.size and count <= waits.size) { return [] }
+  earlier = those(work, waits, count - 1, waiting)
+  if waits[count - 1] == waiting { earlier + work[count - 1] } else { earlier }
+}
+
+// Applying the steps that needn't wait now, and the others later, makes the same tree as applying
+// them all in order. That holds whatever was done before, so it holds again as each gap is filled.
+pub proof fn going_ahead_makes_the_same_tree(
+  start: Tree,
+  done: [Change],
+  steps: [Step],
+  work: [List<Change>],
+) {
+  require is_as_announced(steps, work)
+  claim same_tree(
+    start,
+    done
+      + those(work, schedule.waiting(steps), steps.size, waiting: false)
+      + those(work, schedule.waiting(steps), steps.size, waiting: true),
+    done + in_order(work, steps.size),
+  )
+
+  split_keeps_tree(start, done, steps, work, schedule.waiting(steps), steps.size)
+}
+
+// Once a removal has gone ahead, the older work that it overtook never puts anything back there.
+pub proof fn nothing_is_revived(
+  start: Tree,
+  done: [Change],
+  steps: [Step],
+  work: [List<Change>],
+  at: Int,
+  removal: Change,
+  path: [Text],
+) {
+  require is_as_announced(steps, work), 0 <= at < steps.size, work[at].has(removal)
+  require is_within(path, removal.path), node(start, done, path) is :nothing
+  claim if not schedule.waiting(steps)[at] {
+    node(start, done + those(work, schedule.waiting(steps), at, waiting: true), path) is :nothing
+  }
+
+  waits = schedule.waiting(steps)
+  if not waits[at] {
+    overtakes_only_independent(steps, work, waits, at, at, removal)
+    all_leave_alone(start, done, those(work, waits, at, true), removal.path, path)
+  }
+}
