@@ -1,0 +1,72 @@
+// What a database knows about the batches that it has received.
+import bytes { Bytes }
+import sorted { SortedMap }
+import ./branches { Region }
+import ./changes { Change }
+import ./index { BatchNumber }
+
+// A SHA-256 hash.
+pub type Digest = [u8; 32]
+
+// A change is `started` while it's being made, so after a crash it may or may not have been. One
+// that was skipped is `done`.
+pub type Progress = pending | started | done
+
+pub data Batch { fingerprint: Digest, changes: List<Change>, progress: List<Progress> }
+
+pub fn Batch.new(fingerprint: Digest, take changes: List<Change>) -> Batch {
+  progress = List.filled(changes.size, Progress.pending)
+  Batch { fingerprint, changes, progress }
+}
+
+pub fn Batch.unfinished(self) -> Int { @progress.count(progress => progress != :done) }
+
+// The batches from `first` up to the first that's missing or unfinished. Nothing can come before
+// them any more, so all that's kept is how to recognize them.
+pub data Settled { first: BatchNumber, fingerprints: List<Digest> = [] }
+
+pub Settled is Bytes { is_saved = true }
+
+pub fn Settled.next(self) -> Int { @first + @fingerprints.size }
+
+// `open` has the other batches that have been received, by number.
+pub data Backlog { settled: Settled, open: SortedMap<Int, Batch> = SortedMap.new() }
+
+// Returns none if that batch hasn't been received.
+pub fn Backlog.fingerprint_of(self, number: BatchNumber) -> Digest? {
+  if @open.get(number) is some(batch) { return batch.fingerprint }
+  @settled.fingerprints.get(number - @settled.first)
+}
+
+// Settles each batch that's finished and has nothing unsettled before it, and returns how many.
+pub fn Backlog.settle(edit self) -> Int {
+  var count = 0
+  while @open.get(@settled.next()) is some(batch) and batch.unfinished() == 0 {
+    fingerprint = batch.fingerprint
+    _ = @open.remove(@settled.next())
+    @settled.fingerprints.push(fingerprint)
+    count += 1
+  }
+
+  count
+}
+
+pub data Overtaken { batch: Int, change: Change }
+
+// Finds a change of a later batch that has gone ahead where an arriving batch has work. There's one
+// only if the index was wrong. A skipped change counts too: a removal that found nothing still
+// mustn't be followed by an older add.
+pub fn Backlog.overtaken_by(self, number: BatchNumber, arriving: [Change]) -> Overtaken? {
+  var touched = Region.new()
+  for change in arriving { touched.add_all(change.branches()) }
+
+  for (later, batch) in @open.iter().greater_than(number).pairs() {
+    for at, change in batch.changes {
+      if batch.progress[at] != :pending and touched.overlaps_any(change.branches()) {
+        return Overtaken { batch: later, change }
+      }
+    }
+  }
+
+  none
+}
