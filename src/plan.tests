@@ -1,0 +1,36 @@
+import ./backlog { Batch, Settled }
+import ./changes
+
+// Plans for a database that starts at batch 1, and has made none of these batches' changes.
+fn plan_for(index_text: Str, batches: [(Int, Str)]) -> Plan {
+  var received = Backlog { settled: Settled { first: 1 } }
+  for (number, text) in batches {
+    _ = received.open.put(number, Batch.new([0; 32], changes.parse(text)))
+  }
+
+  Plan(received, index.parse(index_text))
+}
+
+fn Plan.summary(self) -> Text {
+  @rounds().map(round => "{round.batch}:{round.positions}").join(" ")
+}
+
+test "changes go ahead of a missing batch, except where it has announced work" {
+  plan = plan_for("1 a\n", [(2, "remove a/1\nremove b/1\nremove b/2")])
+  expect plan.summary() == "2:[1, 2]"
+}
+
+test "a missing batch that isn't announced holds everything after it" {
+  plan = plan_for("1 a\n", [(2, "remove b"), (each(4, 9_000_000_000_000_000_000), "remove c")])
+  expect plan.summary() == "2:[0]"
+}
+
+test "a batch that has arrived counts for its changes, and not for what was announced" {
+  plan = plan_for("1 a\n2 .\n", [(2, "remove a/1"), (3, "remove b")])
+  expect plan.summary() == "3:[0]"
+}
+
+test "a round ends with its batch, or before a change that overlaps it" {
+  plan = plan_for("", [(1, "add a/1 f\nadd a/2 f\nmove a b\nadd c f\nadd a/1 f"), (2, "remove d")])
+  expect plan.summary() == "1:[0, 1] 1:[2, 3] 1:[4] 2:[0]"
+}
