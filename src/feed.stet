@@ -1,0 +1,132 @@
+// The folder that the publisher fills: an index, and a numbered folder for each batch. It's only
+// read, and may be read while it's being written.
+import codec
+import io
+import sha256 { Sha256 }
+import system
+import ./backlog { Digest }
+import ./branches { Branch }
+import ./changes { BadLine, Change }
+import ./index { BatchNumber, Index }
+
+pub const index_name = "index"
+const changes_name = "changes"
+const sums_name = "SHA256SUMS"
+
+// Why a batch or the index can't be used as it stands.
+pub type Unusable =
+  | unreadable(io.Error)
+  | bad_line(file: Text, BadLine)
+  | bad_sum_line(Int)
+  | unlisted(Branch)
+  | mismatch(Branch)
+
+Unusable is Shown {
+  fn text(self) -> Text {
+    match self {
+      :unreadable(e) => e.unquoted()
+      :bad_line(file, line) => "{file}, {line}"
+      :bad_sum_line(number) => "{sums_name}, line {number}: expected a checksum and a file's name"
+      :unlisted(file) => "{branches.quoted(file)} isn't in {sums_name}"
+      :mismatch(file) => "{branches.quoted(file)} doesn't match its checksum"
+    }
+  }
+}
+
+pub type Feed { folder: io.Folder }
+
+pub fn Feed.open(path: Path) -> Feed { Feed { folder: io.Folder.open_to_read(path) } }
+
+// With no index, nothing is announced.
+pub fn Feed.read_index(self) -> Index {
+  contents = @folder.read(index_name) catch e {
+    if e.reason is :missing { return Index.new() }
+    fail Unusable.unreadable(e)
+  }
+
+  index.parse(system.decode_file_name(contents)) catch line {
+    fail Unusable.bad_line(index_name, line)
+  }
+}
+
+// Returns the number and the name of each batch's folder, lowest first.
+pub fn Feed.list_batches(self) -> List<(BatchNumber, Text)> {
+  @folder.list_names().filter_map(name => (try index.parse_number(name), name)).sorted()
+}
+
+// A batch's folder, and the checksums of its files. Those tell a whole batch from one that's
+// damaged or still arriving, in whatever order its files were copied.
+pub type Delivery { folder: io.Folder, sums: Map<Branch, Digest> }
+
+pub fn Feed.open_batch(self, name: Str) -> Delivery {
+  folder = @folder.subfolder(name) catch e { fail Unusable.unreadable(e) }
+  contents = folder.read(sums_name) catch e { fail Unusable.unreadable(e) }
+
+  var sums = Map<Branch, Digest>()
+  for at, line in system.decode_file_name(contents).lines() {
+    (file, sum) = parse_sum(line) else fail Unusable.bad_sum_line(at + 1)
+
+    // `sha256sum *` lists its own output, if that's already there.
+    if file != [sums_name] { sums[file] = sum }
+  }
+
+  Delivery { folder, sums }
+}
+
+// Reads a line as sha256sum writes it. One that begins with a backslash has its name's doubled.
+fn parse_sum(line: Str) -> (Branch, Digest)? {
+  (hex, some(rest)) = line.trim_prefix("\\").cut(' ') else return none
+  written = try (rest.strip_prefix(" ") else rest.strip_prefix("*"))
+  name: Text = if line.starts_with("\\") { written.replace("\\\\", "\\") } else { written }
+  sum = try codec.from_hex(hex)
+  if sum.size != 32 { return none }
+
+  var digest: Digest = [0; 32]
+  digest[..].copy_from(sum)
+  (try branches.parse(name.trim_prefix("./")), digest)
+}
+
+// Two deliveries have the same fingerprint if they list the same files with the same contents.
+pub fn Delivery.fingerprint(self) -> Digest {
+  var hash = Sha256.new()
+  for file in @sums.keys().sorted() {
+    hash.add(@sums[file])
+    hash.add("{branches.path(file)}\n")
+  }
+
+  hash.digest()
+}
+
+// Returns the batch's changes, once every file that they need has at least begun to arrive.
+pub fn Delivery.read_changes(self) -> List<Change> {
+  var contents = List<u8>()
+  @read_file([changes_name], piece => contents.extend(piece))
+  listed = changes.parse(system.decode_file_name(contents)) catch line {
+    fail Unusable.bad_line(changes_name, line)
+  }
+
+  for change in listed {
+    if change.file() is some(file) { _ = @open_file(file) }
+  }
+
+  listed
+}
+
+// Passes on a file's contents in pieces. They're only known to be right if this succeeds.
+pub fn Delivery.read_file<E>(self, name: Branch, handle: fn([u8]) fails E) {
+  file = @open_file(name)
+  var hash = Sha256.new(), at: Size = 0
+  loop {
+    next = file.next_at(edit at) catch e { fail Unusable.unreadable(e) }
+    piece = next else break
+    hash.add(piece)
+    handle(piece)
+  }
+
+  if hash.digest() != @sums[name] { fail Unusable.mismatch(name) }
+}
+
+fn Delivery.open_file(self, name: Branch) -> io.File {
+  if not @sums.has(name) { fail Unusable.unlisted(name) }
+  @folder.open(branches.path(name)) catch e { fail Unusable.unreadable(e) }
+}

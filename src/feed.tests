@@ -1,0 +1,81 @@
+import file_details
+import system { FakeDisk }
+import ./publisher { batch_files, sum_line }
+
+fn disk_with_batch() -> FakeDisk {
+  var disk = FakeDisk.new()
+  for (name, contents) in batch_files("add a/1 first\n") {
+    disk.write_file("feed/1/{name}", contents)
+  }
+
+  disk
+}
+
+with Fs, Disk, FileInfo, FileControl = disk_with_batch()
+
+// Returns the articles of batch 1, or why it can't be used.
+fn read_batch() -> Text {
+  feed = Feed.open("feed")
+  var contents = List<u8>()
+  {
+    delivery = feed.open_batch("1")
+    for change in delivery.read_changes() {
+      if change.file() is some(file) { delivery.read_file(file, piece => contents.extend(piece)) }
+    }
+  } catch problem {
+    return "{problem}"
+  }
+
+  contents.utf8_lossy()
+}
+
+test "batches are listed by number, and other names are left out" {
+  for name in ["10", "002", ".3", "4.partial", "-5"] { io.make_folders("feed/{name}") }
+  expect Feed.open("feed").list_batches() == [(1, "1"), (2, "002"), (10, "10")]
+}
+
+test "a whole batch is read" { expect read_batch() == "first" }
+
+test "a batch that lacks any of its files can't be used" {
+  name = each("changes", "first", "SHA256SUMS")
+  io.remove("feed/1/{name}")
+  expect read_batch() == "feed/1/{name}: no such file or folder"
+}
+
+test "a file that's cut short doesn't match" {
+  name = each("changes", "first")
+  io.save("feed/1/{name}", "")
+  expect read_batch() == "{name} doesn't match its checksum"
+}
+
+test "checksums that are cut short anywhere don't pass for a whole batch" {
+  sums = io.read("feed/1/SHA256SUMS")
+  io.save("feed/1/SHA256SUMS", sums[..each(0..sums.size - 1)])
+  expect read_batch().contains("SHA256SUMS")
+}
+
+test "a link in a batch isn't followed" {
+  io.rename("feed/1/first", "secret")
+  file_details.make_symlink("../../secret", "feed/1/first")
+  expect read_batch().starts_with("feed/1/first: ")
+}
+
+test "a fingerprint depends on the files, and not on how their checksums are listed" {
+  before = Feed.open("feed").open_batch("1").fingerprint()
+  listed = sum_line("./first", "first") + sum_line("changes", "add a/1 first\n").replace("  ", " *")
+  io.save("feed/1/SHA256SUMS", listed + sum_line("SHA256SUMS", ""))
+  expect Feed.open("feed").open_batch("1").fingerprint() == before
+
+  io.save("feed/1/SHA256SUMS", listed + sum_line("first", "second"))
+  expect Feed.open("feed").open_batch("1").fingerprint() != before
+}
+
+test "a name with a backslash is read as sha256sum escapes it" {
+  expect parse_sum(`\` + sum_line(`a\\b`, "").trim_end())?.0 == [`a\b`]
+}
+
+test "a missing index announces nothing, and a bad one can't be used" {
+  expect Feed.open("feed").read_index().is_empty()
+  io.save("feed/index", "1 a\nx\n")
+  expect Feed.open("feed").read_index() fails Unusable.bad_line("index", BadLine { number: 2, .. })
+}
