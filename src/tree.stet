@@ -1,0 +1,82 @@
+// The tree of articles on the disk. No call here follows a link.
+import io
+import ./branches { Branch }
+import ./changes { Change, Obstacle, Site }
+
+pub type Tree { top: io.Folder }
+
+pub fn Tree.new(take top: io.Folder) -> Tree { Tree { top } }
+
+// Returns why the change would be skipped, if its turn came now.
+pub fn Tree.obstacle(self, change: Change) -> Obstacle? {
+  at_path = @site(change.path)
+  at_target = if change.action is :move(to) { @site(to) } else { at_path }
+  changes.obstacle(change.action, at_path, at_target)
+}
+
+// Whatever isn't a folder counts as an article, even a link.
+fn Tree.site(self, branch: Branch) -> Site {
+  for depth in reverse 1..=branch.size {
+    found = @top.stat(branches.path(branch[..depth])) catch io.Error { reason: :link, .. } {
+      return :below_article
+    }
+
+    nearest = found else continue
+    if depth == branch.size {
+      return if nearest.kind is :folder { :folder } else { :article }
+    }
+
+    return if nearest.kind is :folder { :vacant } else { :below_article }
+  }
+
+  :vacant
+}
+
+// A change, and its own name in a folder outside the tree. That's where a new article comes from,
+// and where whatever is removed goes.
+pub data Job { change: Change, slot: Text }
+
+// Makes the changes, durably. None may have an obstacle, and no two may overlap. Each is a single
+// rename, so a reader never sees half of one, and calling this again after a crash is safe.
+pub fn Tree.carry_out(self, jobs: [Job], slots: io.Folder) {
+  @make_target_folders(jobs)
+
+  var altered = Set<Branch>()
+  for job in jobs {
+    @rename(job, slots)
+    altered.add(parent(job.change.target()))
+    altered.add(parent(job.change.path))
+  }
+
+  @top.sync_all(altered.map(folder => branches.path(folder)))
+  slots.sync()
+}
+
+// The folders are synced first, or a power cut could lose one along with what was moved into it.
+fn Tree.make_target_folders(self, jobs: [Job]) {
+  var needed = Set<Branch>(), above = Set<Branch>()
+  for job in jobs {
+    if job.change.action is :add(_) | :move(_) { needed.add(parent(job.change.target())) }
+  }
+
+  for folder in needed {
+    if not folder.is_empty() { @top.make_folders(branches.path(folder), durable: false) }
+    branches.add_parents(edit above, folder)
+  }
+
+  @top.sync_all(above.map(folder => branches.path(folder)))
+}
+
+// If the source is gone, then an earlier call made this rename.
+fn Tree.rename(self, job: Job, slots: io.Folder) {
+  path = branches.path(job.change.path)
+  match job.change.action {
+    :add(_) | :replace(_) => if slots.exists(job.slot) {
+      slots.rename(job.slot, path, durable: false, into: @top)
+    }
+    :move(to) => if @top.exists(path) { @top.rename(path, branches.path(to), durable: false) }
+    :remove => if @top.exists(path) { @top.rename(path, job.slot, durable: false, into: slots) }
+  }
+}
+
+fn parent(branch: Branch) -> [Text] { branch[..branch.size - 1] }
