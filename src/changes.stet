@@ -1,4 +1,5 @@
 // The four kinds of change that a batch can hold, and when each of them takes effect.
+import bytes { Bytes }
 import shlex
 import ./branches { Branch }
 
@@ -6,6 +7,8 @@ import ./branches { Branch }
 pub type Action = add(file: Branch) | replace(file: Branch) | move(to: Branch) | remove
 
 pub data Change { path: Branch, action: Action }
+
+pub Change is Bytes
 
 // Returns where the change leaves its article or folder. Only a move's differs from its path.
 pub fn Change.target(self) -> read Branch {

@@ -1,0 +1,136 @@
+// A database's folder, which holds:
+//
+//     tree/                     the articles
+//     state/settled             the fingerprints of the batches that are over
+//     state/batches/N/changes   each other batch that has been received
+//     state/batches/N/progress  how far each of its changes has got
+//     state/batches/N/0, 1, …   the article that the change at that position will put in the tree
+//     state/incoming/           a batch that's still being copied in
+import bytes { Anywhere, Bytes }
+import io
+import ./backlog { Backlog, Batch, Digest, Progress, Settled }
+import ./branches { Branch }
+import ./changes { Change }
+import ./index { BatchNumber }
+
+pub const tree_name = "tree"
+const settled_path = "state/settled"
+const batches_path = "state/batches"
+const incoming_path = "state/incoming"
+
+data SavedChanges { fingerprint: Digest, changes: List<Change> }
+data SavedProgress { progress: List<Progress> }
+
+SavedChanges is Bytes { is_saved = true }
+SavedProgress is Bytes { is_saved = true }
+
+pub type DatabaseError = not_made(Text) | starts_elsewhere(Text, first: Int) | damaged(Text)
+
+DatabaseError is Shown {
+  fn text(self) -> Text {
+    match self {
+      :not_made(name) => "{name}: not a database, so run `backfill init` first"
+      :starts_elsewhere(name, first) => "{name}: already a database, which starts at batch {first}"
+      :damaged(name) => "{name}: damaged"
+    }
+  }
+}
+
+// Makes a database whose first batch is `first`. Whatever is already in its tree stays there.
+pub fn create(path: Path, first: BatchNumber) {
+  top = io.Folder.open_or_create(path)
+  _lock = top.lock()
+  if top.exists(settled_path) {
+    settled = load<Settled>(top, settled_path)
+    if settled.first != first { fail DatabaseError.starts_elsewhere(top.name, settled.first) }
+    top.sync("state")
+    return
+  }
+
+  for folder in [tree_name, "state", batches_path] { top.make_folders(folder) }
+  top.sync_tree(tree_name)
+  top.save(settled_path, bytes.encode(Settled { first }))
+}
+
+// The system releases the lock however the process ends.
+pub type Database { top: io.Folder, lock: io.Lock, pub readonly received: Backlog }
+
+// Waits until no other run is using the database.
+pub fn Database.open(path: Path) -> Database {
+  top = io.Folder.open_to_edit(path)
+  lock = top.lock()
+  received = load_backlog(top)
+
+  // A run that was killed may have left state that can be read, but that a power cut would undo.
+  var folders: List<Text> = ["state", batches_path]
+  for number in received.open.keys() { folders.push(batch_path(number)) }
+  top.sync_all(folders)
+
+  database = Database { top, lock, received }
+  database.remove_leftovers()
+  database
+}
+
+fn batch_path(number: Int) -> Text { "{batches_path}/{number}" }
+
+fn stored_batches(top: io.Folder) -> List<BatchNumber> {
+  top.list_names(batches_path).filter_map(name => index.parse_number(name))
+}
+
+fn load_backlog(top: io.Folder) -> Backlog {
+  if not top.exists(settled_path) { fail DatabaseError.not_made(top.name) }
+
+  var received = Backlog { settled: load<Settled>(top, settled_path) }
+  for number in stored_batches(top) {
+    if number < received.settled.next() { continue }
+    SavedChanges { fingerprint, changes } = load<SavedChanges>(top, "{batch_path(number)}/changes")
+    SavedProgress { progress } = load<SavedProgress>(top, "{batch_path(number)}/progress")
+    if progress.size != changes.size { fail DatabaseError.damaged(top.name_of(batch_path(number))) }
+    _ = received.open.put(number, Batch { fingerprint, changes, progress })
+  }
+
+  received
+}
+
+fn load<T: Bytes<Anywhere> + Owned>(top: io.Folder, path: Str) -> T {
+  bytes.try_decode<T>(top.read(path)) else fail DatabaseError.damaged(top.name_of(path))
+}
+
+fn Database.remove_leftovers(self) {
+  @top.remove_tree(incoming_path, durable: false)
+  for number in stored_batches(@top) {
+    if number < @received.settled.next() { @top.remove_tree(batch_path(number), durable: false) }
+  }
+}
+
+// Keeps a batch and its articles, whole or not at all. `copy_article` writes a change's file.
+pub fn Database.store<E>(
+  edit self,
+  number: BatchNumber,
+  take batch: Batch,
+  copy_article: fn(Branch, io.File) fails E,
+) {
+  @top.make_folders(incoming_path, durable: false)
+  incoming = @top.subfolder(incoming_path)
+  for at, change in batch.changes {
+    source = change.file() else continue
+    article = incoming.create_new("{at}", none)
+    copy_article(source, article) catch e {
+      @remove_leftovers()
+      fail e
+    }
+
+    article.close()
+  }
+
+  saved = SavedChanges { fingerprint: batch.fingerprint, changes: batch.changes }
+  incoming.save("changes", bytes.encode(saved), durable: false)
+  incoming.save(
+    "progress",
+    bytes.encode(SavedProgress { progress: batch.progress }),
+    durable: false,
+  )
+  incoming.sync_tree()
+  @top.rename(incoming_path, batch_path(number))
+  _ = @received.open.put(number, batch)
+}

@@ -1,0 +1,65 @@
+// Takes new batches from the feed into the database.
+import io
+import system
+import ./backlog { Batch, Overtaken }
+import ./database { Database }
+import ./feed { Feed, Unusable }
+import ./index { BatchNumber }
+
+// Why a whole batch is turned away.
+pub type Refusal = differs | overtaken(Overtaken)
+
+Refusal is Shown {
+  fn text(self) -> Text {
+    match self {
+      :differs => "another batch was already received under this number"
+      :overtaken(later) => "the index didn't announce its work where batch {later.batch} has gone ahead: {later.change}"
+    }
+  }
+}
+
+// Returns false if any batch couldn't be taken. That doesn't stop the others.
+pub fn receive_all(edit db: Database, source: Feed) -> Bool {
+  var took_all = true
+  for (number, name) in source.list_batches() {
+    if number < db.received.settled.first { continue }
+    receive(edit db, source, number, name) catch e {
+      match e {
+        Unusable(reason) => complain(number, "{reason}")
+        Refusal(reason) => complain(number, "{reason}")
+        io.Error(fault) => fail fault
+      }
+
+      took_all = false
+    }
+  }
+
+  took_all
+}
+
+fn complain(number: Int, reason: Str) {
+  Log.line("backfill: batch {number} wasn't taken: {system.unquoted_line(reason)}")
+}
+
+fn receive(edit db: Database, source: Feed, number: BatchNumber, name: Str) {
+  // A batch that the database already knows is never stored again.
+  claim if (old db).received.fingerprint_of(number) is not none {
+    Database.store never called and identical(db.received, (old db).received)
+  }
+
+  delivery = source.open_batch(name)
+  fingerprint = delivery.fingerprint()
+  if db.received.fingerprint_of(number) is some(known) {
+    if known != fingerprint { fail Refusal.differs }
+    return
+  }
+
+  listed = delivery.read_changes()
+  if db.received.overtaken_by(number, listed) is some(later) { fail Refusal.overtaken(later) }
+
+  db.store(number, Batch.new(fingerprint, listed), (file, article) => {
+    delivery.read_file(file, piece => article.add(piece))
+  })
+
+  Console.print("batch {number}: received")
+}
