@@ -21,6 +21,15 @@ pub fn Batch.new(fingerprint: Digest, take changes: List<Change>) -> Batch {
 
 pub fn Batch.unfinished(self) -> Int { @progress.count(progress => progress != :done) }
 
+pub fn Batch.started(self) -> List<Size> {
+  var positions = List<Size>()
+  for at, progress in @progress {
+    if progress is :started { positions.push(at) }
+  }
+
+  positions
+}
+
 // The batches from `first` up to the first that's missing or unfinished. Nothing can come before
 // them any more, so all that's kept is how to recognize them.
 pub data Settled { first: BatchNumber, fingerprints: List<Digest> = [] }

@@ -4,7 +4,7 @@
 //     state/settled             the fingerprints of the batches that are over
 //     state/batches/N/changes   each other batch that has been received
 //     state/batches/N/progress  how far each of its changes has got
-//     state/batches/N/0, 1, …   the article that the change at that position will put in the tree
+//     state/batches/N/0, 1, …   what the change at that position puts in the tree, or takes out
 //     state/incoming/           a batch that's still being copied in
 import bytes { Anywhere, Bytes }
 import io
@@ -12,6 +12,7 @@ import ./backlog { Backlog, Batch, Digest, Progress, Settled }
 import ./branches { Branch }
 import ./changes { Change }
 import ./index { BatchNumber }
+import ./tree { Job, Tree }
 
 pub const tree_name = "tree"
 const settled_path = "state/settled"
@@ -114,7 +115,7 @@ pub fn Database.store<E>(
   incoming = @top.subfolder(incoming_path)
   for at, change in batch.changes {
     source = change.file() else continue
-    article = incoming.create_new("{at}", none)
+    article = incoming.create_new(slot_name(at), none)
     copy_article(source, article) catch e {
       @remove_leftovers()
       fail e
@@ -133,4 +134,37 @@ pub fn Database.store<E>(
   incoming.sync_tree()
   @top.rename(incoming_path, batch_path(number))
   _ = @received.open.put(number, batch)
+}
+
+pub fn Database.open_tree(self) -> Tree { Tree(@top.subfolder(tree_name)) }
+
+pub fn Database.batch(self, number: Int) -> read Batch {
+  @received.open.get(number) else panic("only open batches are worked on")
+}
+
+// This lasts only once `save_progress` has been called.
+pub fn Database.mark(edit self, number: Int, at: Size, progress: Progress) {
+  edit batch = @received.open.get(number) else panic("only open batches are worked on")
+  batch.progress[at] = progress
+}
+
+pub fn Database.save_progress(self, number: Int) {
+  saved = SavedProgress { progress: @batch(number).progress }
+  @top.save("{batch_path(number)}/progress", bytes.encode(saved))
+}
+
+// Opens the folder that has a slot for each of a batch's changes.
+pub fn Database.open_slots(self, number: Int) -> io.Folder { @top.subfolder(batch_path(number)) }
+
+pub fn Database.job(self, number: Int, at: Size) -> Job {
+  Job { change: @batch(number).changes[at], slot: slot_name(at) }
+}
+
+fn slot_name(at: Size) -> Text { "{at}" }
+
+// Drops all but the fingerprints of the batches that are over.
+pub fn Database.settle(edit self) {
+  if @received.settle() == 0 { return }
+  @top.save(settled_path, bytes.encode(@received.settled))
+  @remove_leftovers()
 }

@@ -5,9 +5,11 @@
 import cli
 import io
 import system
-import ./database { Database }
+import ./applying
+import ./database { Database, DatabaseError }
 import ./feed { Feed }
-import ./index { BatchNumber }
+import ./index { BatchNumber, Index }
+import ./plan { Plan }
 import ./receiving
 
 // Applies numbered batches of changes to a tree of articles, even if they arrive out of order.
@@ -22,10 +24,25 @@ data Init {
 Command is cli.Cli
 Init is cli.Cli { first as "--first N" }
 
+// Returns none, and says why, if the index can't be used.
+fn read_index(source: Feed) -> Index? {
+  source.read_index() catch e {
+    Log.line("backfill: the index is ignored: {system.unquoted_line("{e}")}")
+    none
+  }
+}
+
 fn apply(database_path: Path, feed_path: Path) -> u8 {
   source = Feed.open(feed_path)
   var db = Database.open(database_path)
-  if receiving.receive_all(edit db, source) { 0 } else { 1 }
+  applying.finish_interrupted(edit db)
+
+  took_all = receiving.receive_all(edit db, source)
+  announced = read_index(source)
+  exit_code: u8 = if took_all and announced is not none { 0 } else { 1 }
+  applying.apply_ready(edit db, Plan(db.received, announced else Index.new()).rounds())
+  db.settle()
+  exit_code
 }
 
 fn run(command: Command) -> u8 {
@@ -40,5 +57,12 @@ fn run(command: Command) -> u8 {
 
 fn main() -> u8 {
   command = cli.read<Command>("backfill") catch e { return cli.report(e) }
-  run(command) catch e { io.report(2, "backfill: {system.unquoted_line("{e}")}") }
+  run(command) catch e {
+    message = match e {
+      io.Error(fault) => fault.unquoted()
+      DatabaseError(fault) => "{fault}"
+    }
+
+    io.report(2, "backfill: {system.unquoted_line(message)}")
+  }
 }

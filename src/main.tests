@@ -16,6 +16,13 @@ fn deliver(number: Int, changes: Str) {
 
 fn run_apply() -> CommandResult { run_command("apply db feed") }
 
+// Returns each article's path and contents.
+fn articles() -> Text {
+  listed = database_files()
+    .filter_map((path, contents) => "{try path.strip_prefix("db/tree/")}={contents.utf8_lossy()}")
+  listed.sorted().join(" ")
+}
+
 fn database_files() -> Map<Text, List<u8>> {
   main_host()
     .edit_disk(
@@ -95,5 +102,94 @@ test "damaged state stops the program" with scenarios {
     path = each("db/state/settled", "db/state/batches/2/changes", "db/state/batches/2/progress")
     write_file(path, "")
     expect run_apply() == CommandResult { exit_code: 2, stderr: "backfill: {path}: damaged\n" }
+  })
+}
+
+test "a change goes ahead of a missing batch, or waits for it through a moved folder"
+    with scenarios {
+  with_database("2 lancet/1\n", () => {
+    deliver(1, "add lancet/1 draft\nadd lancet/2 draft")
+    deliver(3, "move lancet archive/lancet\nadd cell/1 new")
+    deliver(4, "remove archive/lancet/2\nreplace cell/1 newer")
+    expect run_apply().stdout.lines() == [
+      "batch 1: received",
+      "batch 3: received",
+      "batch 4: received",
+      "batch 1: 2 applied, 0 skipped, 0 held",
+      "batch 3: 1 applied, 0 skipped, 1 held",
+      "batch 4: 1 applied, 0 skipped, 1 held",
+    ]
+    expect articles() == "cell/1=newer lancet/1=draft lancet/2=draft"
+
+    deliver(2, "replace lancet/1 final")
+    expect run_apply().exit_code == 0
+    expect articles() == "archive/lancet/1=final cell/1=newer"
+    expect database_files().keys().filter(path => path.starts_with("db/state/"))
+      == ["db/state/settled"]
+    expect run_apply() == CommandResult {}
+  })
+}
+
+test "a withdrawal that arrives before its article still withdraws it" with scenarios {
+  with_database(each("", "1 a/1\n", "1 a\n", "1 .\n"), () => {
+    deliver(2, "remove a/1")
+    _ = run_apply()
+    deliver(1, "add a/1 retracted")
+    expect run_apply().exit_code == 0
+    expect articles() == ""
+  })
+}
+
+test "a late batch can't revive an article, even if the index was wrong" with scenarios {
+  with_database("1 b\n", () => {
+    deliver(2, "remove a/1")
+    expect run_apply().stdout.lines() == [
+      "batch 2: received",
+      "batch 2: skipped remove a/1: nothing is there",
+      "batch 2: 0 applied, 1 skipped, 0 held",
+    ]
+
+    write_file("feed/index", each("1 b\n", "1 a b\n"))
+    deliver(1, "add b/1 fine\nadd a/1 retracted")
+    refused = run_apply()
+    expect refused.exit_code == 1 and refused.stderr.contains("batch 2 has gone ahead: remove a/1")
+    expect articles() == ""
+
+    // This one strays from the first index too, but does no harm.
+    deliver(1, "add b/1 fine\nadd c/1 fine")
+    expect run_apply().exit_code == 0
+    expect articles() == "b/1=fine c/1=fine"
+  })
+}
+
+test "with a bad index, batches are still applied up to the first gap" with scenarios {
+  with_database("2 b\n2 ../a\n", () => {
+    deliver(1, "add a/1 first")
+    deliver(3, "remove a/1")
+    result = run_apply()
+    expect result.exit_code == 1
+    expect result.stderr == "backfill: the index is ignored: index, line 2: a path isn't valid\n"
+    expect articles() == "a/1=first"
+  })
+}
+
+test "a database can start from a baseline, and ignores the batches that made it" with scenarios {
+  scenarios.run(main, autostart: false, files: [("db/tree/a/1", "base")], () => {
+    expect run_command("init db --first 1275") == CommandResult {}
+    deliver(1274, "remove a")
+    deliver(1275, "move a b")
+    expect run_apply().exit_code == 0
+    expect articles() == "b/1=base"
+  })
+}
+
+test "a held article that has been lost isn't taken for one that was applied" with scenarios {
+  with_database("", () => {
+    deliver(2, "add a/1 first")
+    _ = run_apply()
+    remove_file("db/state/batches/2/0")
+    deliver(1, "")
+    result = run_apply()
+    expect result.exit_code == 2 and result.stderr.contains("db/state/batches/2/0: no such file")
   })
 }

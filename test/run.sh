@@ -8,4 +8,5 @@ echo first > feed/1/1.xml
 (cd feed/1 && sha256sum changes 1.xml > SHA256SUMS)
 
 "$PROGRAM" init db
-"$PROGRAM" apply db feed | grep -qx 'batch 1: received'
+"$PROGRAM" apply db feed
+test "$(cat db/tree/lancet/1.xml)" = first

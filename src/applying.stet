@@ -1,0 +1,80 @@
+// Makes the changes that are ready, a round at a time.
+//
+// A round is saved as started before the tree is touched, and the next run finishes it before doing
+// anything else. So a change is only ever repeated while nothing has happened on top of it.
+import ./database { Database }
+import ./plan { Round }
+import ./tree { Tree }
+
+pub fn finish_interrupted(edit db: Database) {
+  articles = db.open_tree()
+  for number in db.received.open.keys() {
+    started = db.batch(number).started()
+    if started.is_empty() { continue }
+
+    finish(edit db, articles, Round { batch: number, positions: started })
+    db.save_progress(number)
+    Console.print(
+      "batch {number}: finished {started.size.with_noun("change", "changes")} of an interrupted run"
+    )
+  }
+}
+
+pub fn apply_ready(edit db: Database, rounds: [Round]) {
+  articles = db.open_tree()
+  for batch_rounds in rounds.chunks_by(round => round.batch) {
+    number = batch_rounds[0].batch
+    var applied = 0, skipped = 0
+    for round in batch_rounds {
+      count = make_round(edit db, articles, round)
+      applied += count
+      skipped += round.positions.size - count
+    }
+
+    db.save_progress(number)
+    held = db.batch(number).unfinished()
+    Console.print("batch {number}: {applied} applied, {skipped} skipped, {held} held")
+  }
+}
+
+// Returns how many of the changes took effect. Its save also records that the round before is done.
+fn make_round(edit db: Database, articles: Tree, round: Round) -> Int {
+  // The tree is never touched until the round has been saved.
+  claim before Tree.carry_out(_, _, _) { Database.save_progress returned _ }
+
+  slots = db.open_slots(round.batch)
+  var started = List<Size>()
+  for at in round.positions {
+    job = db.job(round.batch, at)
+    if articles.obstacle(job.change) is some(obstacle) {
+      Console.print("batch {round.batch}: skipped {job.change}: {obstacle.message}")
+      db.mark(round.batch, at, :done)
+      continue
+    }
+
+    // Once the change has started, an empty slot will mean that it has been made.
+    if job.change.file() is not none and not slots.exists(job.slot) {
+      fail slots.error(job.slot, :missing)
+    }
+
+    db.mark(round.batch, at, :started)
+    started.push(at)
+  }
+
+  if started.is_empty() { return 0 }
+  db.save_progress(round.batch)
+  finish(edit db, articles, Round { batch: round.batch, positions: started })
+  started.size
+}
+
+fn finish(edit db: Database, articles: Tree, round: Round) {
+  jobs = round.positions.map(at => db.job(round.batch, at))
+  slots = db.open_slots(round.batch)
+  articles.carry_out(jobs, slots)
+
+  for job in jobs {
+    if job.change.action is :remove { slots.remove_tree(job.slot, durable: false) }
+  }
+
+  for at in round.positions { db.mark(round.batch, at, :done) }
+}
