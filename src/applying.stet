@@ -9,7 +9,7 @@ import ./tree { Tree }
 pub fn finish_interrupted(edit db: Database) {
   articles = db.open_tree()
   for number in db.received.open.keys() {
-    started = db.batch(number).started()
+    started = db.received.batch(number).started()
     if started.is_empty() { continue }
 
     finish(edit db, articles, Round { batch: number, positions: started })
@@ -32,7 +32,7 @@ pub fn apply_ready(edit db: Database, rounds: [Round]) {
     }
 
     db.save_progress(number)
-    held = db.batch(number).unfinished()
+    held = db.received.batch(number).unfinished()
     Console.print("batch {number}: {applied} applied, {skipped} skipped, {held} held")
   }
 }

@@ -41,6 +41,10 @@ pub fn Settled.next(self) -> Int { @first + @fingerprints.size }
 // `open` has the other batches that have been received, by number.
 pub data Backlog { settled: Settled, open: SortedMap<Int, Batch> = SortedMap.new() }
 
+pub fn Backlog.batch(self, number: Int) -> edit Batch {
+  @open.get(number) else panic("only open batches are looked up")
+}
+
 // Returns none if that batch hasn't been received.
 pub fn Backlog.fingerprint_of(self, number: BatchNumber) -> Digest? {
   if @open.get(number) is some(batch) { return batch.fingerprint }

@@ -72,6 +72,13 @@ pub fn Database.open(path: Path) -> Database {
   database
 }
 
+// Reads what a database has received, between runs that change it.
+pub fn read_backlog(path: Path) -> Backlog {
+  top = io.Folder.open_to_read(path)
+  _lock = top.lock(shared: true)
+  load_backlog(top)
+}
+
 fn batch_path(number: Int) -> Text { "{batches_path}/{number}" }
 
 fn stored_batches(top: io.Folder) -> List<BatchNumber> {
@@ -138,18 +145,13 @@ pub fn Database.store<E>(
 
 pub fn Database.open_tree(self) -> Tree { Tree(@top.subfolder(tree_name)) }
 
-pub fn Database.batch(self, number: Int) -> read Batch {
-  @received.open.get(number) else panic("only open batches are worked on")
-}
-
 // This lasts only once `save_progress` has been called.
 pub fn Database.mark(edit self, number: Int, at: Size, progress: Progress) {
-  edit batch = @received.open.get(number) else panic("only open batches are worked on")
-  batch.progress[at] = progress
+  @received.batch(number).progress[at] = progress
 }
 
 pub fn Database.save_progress(self, number: Int) {
-  saved = SavedProgress { progress: @batch(number).progress }
+  saved = SavedProgress { progress: @received.batch(number).progress }
   @top.save("{batch_path(number)}/progress", bytes.encode(saved))
 }
 
@@ -157,7 +159,7 @@ pub fn Database.save_progress(self, number: Int) {
 pub fn Database.open_slots(self, number: Int) -> io.Folder { @top.subfolder(batch_path(number)) }
 
 pub fn Database.job(self, number: Int, at: Size) -> Job {
-  Job { change: @batch(number).changes[at], slot: slot_name(at) }
+  Job { change: @received.batch(number).changes[at], slot: slot_name(at) }
 }
 
 fn slot_name(at: Size) -> Text { "{at}" }

@@ -1,5 +1,6 @@
 // backfill init DATABASE [--first N]
 // backfill apply DATABASE FEED
+// backfill status DATABASE FEED
 //
 // Exits with 1 if something in the feed couldn't be used, and with 2 if it couldn't go on.
 import cli
@@ -11,11 +12,13 @@ import ./feed { Feed }
 import ./index { BatchNumber, Index }
 import ./plan { Plan }
 import ./receiving
+import ./status
 
 // Applies numbered batches of changes to a tree of articles, even if they arrive out of order.
 type Command =
-  | init(database: cli.File, Init)             // make a database
+  | init(database: cli.File, Init)  // make a database
   | apply(database: cli.File, feed: cli.File)  // take new batches, and make each change that can be
+  | status(database: cli.File, feed: cli.File)  // list what each missing batch is blocking
 
 data Init {
   first: BatchNumber = 1,  // the number of the first batch
@@ -45,6 +48,14 @@ fn apply(database_path: Path, feed_path: Path) -> u8 {
   exit_code
 }
 
+fn show_status(database_path: Path, feed_path: Path) -> u8 {
+  received = database.read_backlog(database_path)
+  announced = read_index(Feed.open(feed_path))
+  exit_code: u8 = if announced is none { 1 } else { 0 }
+  status.print(received, Plan(received, announced else Index.new()))
+  exit_code
+}
+
 fn run(command: Command) -> u8 {
   match command {
     :init(folder, options) => {
@@ -52,6 +63,7 @@ fn run(command: Command) -> u8 {
       0
     }
     :apply(folder, source) => apply(folder.path(), source.path())
+    :status(folder, source) => show_status(folder.path(), source.path())
   }
 }
 

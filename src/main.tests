@@ -16,6 +16,8 @@ fn deliver(number: Int, changes: Str) {
 
 fn run_apply() -> CommandResult { run_command("apply db feed") }
 
+fn run_status() -> CommandResult { run_command("status db feed") }
+
 // Returns each article's path and contents.
 fn articles() -> Text {
   listed = database_files()
@@ -191,5 +193,41 @@ test "a held article that has been lost isn't taken for one that was applied" wi
     deliver(1, "")
     result = run_apply()
     expect result.exit_code == 2 and result.stderr.contains("db/state/batches/2/0: no such file")
+  })
+}
+
+test "the status lists what each missing batch blocks, directly or through a move" with scenarios {
+  with_database("2 lancet/1\n3 cell\n9 bmj\n", () => {
+    expect run_status().stdout.lines()[0] == "no batch is complete yet, and the first is 1"
+
+    deliver(1, "add lancet/1 draft")
+    deliver(4, "move lancet old\nadd old/2 new\nadd bmj/1 new\nmove old/2 cell/2")
+    deliver(7, "remove bmj/1")
+    _ = run_apply()
+    expect run_status().stdout.lines() == [
+      "complete through batch 1",
+      "batch 2 is missing, and blocks 3 changes",
+      "  batch 4: move lancet old",
+      "  batch 4: add old/2",
+      "  batch 4: move old/2 cell/2",
+      "batch 3 is missing, and blocks 1 change",
+      "  batch 4: move old/2 cell/2",
+      "batches 5 to 6 are missing and not in the index, and block 1 change",
+      "  batch 7: remove bmj/1",
+      "batch 8 is missing and not in the index, and blocks 0 changes",
+      "batch 9 is missing, and blocks 0 changes",
+    ]
+  })
+}
+
+test "an index that arrives late releases what it shows to be independent" with scenarios {
+  with_database("", () => {
+    deliver(2, "add a/1 first")
+    _ = run_apply()
+    expect articles() == ""
+
+    write_file("feed/index", "1 b\n")
+    expect run_status().stdout.contains("1 change ready for the next apply")
+    expect run_apply() == CommandResult { stdout: "batch 2: 1 applied, 0 skipped, 0 held\n" }
   })
 }

@@ -80,3 +80,28 @@ pub fn Plan.rounds(self) -> List<Round> {
 
   rounds
 }
+
+// A gap, and the changes that would be held even if it were the only one.
+pub data Blockage { gap: Gap, blocked: List<ChangeId> }
+
+// Passes on each gap in order. A change may be blocked by several.
+pub fn Plan.each_blockage(self, handle: fn(Blockage)) {
+  var held = List<(ChangeId, Step)>(), gaps = List<(Gap, Step, Size)>()
+  for at, waits in schedule.waiting(@steps) {
+    match @origins[at] {
+      :change(id) => if waits { held.push((id, @steps[at])) }
+      :gap(gap) => gaps.push((gap, @steps[at], held.size))
+    }
+  }
+
+  for (gap, step, held_before) in gaps {
+    later = held[held_before..]
+    waits = schedule.waiting([step] + later.map(change => change.1))
+    var blocked = List<ChangeId>()
+    for at, (id, _) in later {
+      if waits[at + 1] { blocked.push(id) }
+    }
+
+    handle(Blockage { gap, blocked })
+  }
+}
