@@ -1,5 +1,7 @@
 // These tests run the real main on a simulated machine.
+import random
 import server/scenarios { CommandResult, main_host, remove_file, run_command, write_file }
+import ./model
 import ./publisher { batch_files }
 
 // Runs a scene on a machine that has an empty database in db, and this index in feed.
@@ -229,5 +231,45 @@ test "an index that arrives late releases what it shows to be independent" with 
     write_file("feed/index", "1 b\n")
     expect run_status().stdout.contains("1 change ready for the next apply")
     expect run_apply() == CommandResult { stdout: "batch 2: 1 applied, 0 skipped, 0 held\n" }
+  })
+}
+
+// Returns each path in the tree and what's there, as the model lists them.
+fn whole_tree() -> List<Text> {
+  main_host().run_function(() => {
+    io
+        .walk("db/tree", _ => true)
+        .map(
+          entry => "{entry.name}={if entry.stat.kind is :folder { "(folder)" } else { io.read_text(entry.path) }}"
+        )
+        .sorted() catch e {
+      panic("the tree can't be read: {e}")
+    }
+  })
+}
+
+test "in any order of arrival, the tree has just the changes that can't be affected" (seed: u64)
+    with scenarios {
+  var rng = random.new(seed)
+  var batches = model.random_batches(edit rng)
+  var arrivals = List.filled_by(batches.size, at => at)
+  arrivals.push(rng.below(batches.size))  // One batch comes twice.
+  rng.shuffle(edit arrivals)
+
+  var index_text = ""
+  for at, batch in batches {
+    if batch.announced is some(paths) { index_text.add("{at + 1} {paths.join(" ")}\n") }
+  }
+
+  with_database(index_text, () => {
+    for at in arrivals {
+      deliver(at + 1, batches[at].edits.map(step => step.line()).join("\n"))
+      batches[at].has_arrived = true
+      expect run_apply().exit_code == 0
+      expect whole_tree() == model.tree_after(model.independent_edits(batches))
+    }
+
+    expect whole_tree() == model.tree_after(batches.flat_map(batch => batch.edits))
+    expect run_status() == CommandResult { stdout: "complete through batch {batches.size}\n" }
   })
 }
