@@ -58,6 +58,7 @@ pub type Database { top: io.Folder, lock: io.Lock, pub readonly received: Backlo
 
 // Waits until no other run is using the database.
 pub fn Database.open(path: Path) -> Database {
+  check_made(path)
   top = io.Folder.open_to_edit(path)
   lock = top.lock()
   received = load_backlog(top)
@@ -74,9 +75,15 @@ pub fn Database.open(path: Path) -> Database {
 
 // Reads what a database has received, between runs that change it.
 pub fn read_backlog(path: Path) -> Backlog {
+  check_made(path)
   top = io.Folder.open_to_read(path)
   _lock = top.lock(shared: true)
   load_backlog(top)
+}
+
+// `create` saves this file last.
+fn check_made(path: Path) {
+  if not io.exists("{path}/state/settled") { fail DatabaseError.not_made(path.display()) }
 }
 
 fn batch_path(number: Int) -> Text { "{batches_path}/{number}" }
@@ -86,8 +93,6 @@ fn stored_batches(top: io.Folder) -> List<BatchNumber> {
 }
 
 fn load_backlog(top: io.Folder) -> Backlog {
-  if not top.exists(settled_path) { fail DatabaseError.not_made(top.name) }
-
   var received = Backlog { settled: load<Settled>(top, settled_path) }
   for number in stored_batches(top) {
     if number < received.settled.next() { continue }

@@ -1,6 +1,9 @@
 // These tests run the real main on a simulated machine.
 import random
-import server/scenarios { CommandResult, main_host, remove_file, run_command, write_file }
+import server/scenarios {
+  CommandResult, check_all_or_nothing, check_concurrent, power_loss, main_host, remove_file,
+  run_command, write_file,
+}
 import ./model
 import ./publisher { batch_files }
 
@@ -271,5 +274,81 @@ test "in any order of arrival, the tree has just the changes that can't be affec
 
     expect whole_tree() == model.tree_after(batches.flat_map(batch => batch.edits))
     expect run_status() == CommandResult { stdout: "complete through batch {batches.size}\n" }
+  })
+}
+
+// Batch 3 swaps two folders, which goes wrong if any of its moves is lost or repeated.
+fn with_swap_held(scene: fn()) {
+  with_database("2 a/1\n", () => {
+    deliver(1, "add a/1 one\nadd b/1 two\nadd c/1 gone")
+    deliver(3, "move a x/y\nmove b a\nmove x/y b\nremove c\nadd c/2 back\nreplace b/1 last")
+    scene()
+  })
+}
+
+const swap_held: List<Text> = [
+  "a/1=one", "a=(folder)", "b/1=two", "b=(folder)", "c/2=back", "c=(folder)",
+]
+
+const swap_done: List<Text> = [
+  "a/1=two", "a=(folder)", "b/1=last", "b/2=late", "b=(folder)", "c/2=back", "c=(folder)",
+  "x=(folder)",
+]
+
+test "whatever fails while changes go ahead, the next run finishes the job" with scenarios {
+  set_time_limit(300s)
+  with_swap_held(() => {
+    _ = simulate(() => run_apply())
+    expect run_apply().exit_code == 0
+    power_loss()
+    expect whole_tree() == swap_held
+    expect run_apply() == CommandResult {}
+  })
+}
+
+test "whatever fails while a gap is filled, and in the run after, each change is made once"
+    with scenarios {
+  set_time_limit(300s)
+  with_swap_held(() => {
+    _ = run_apply()
+    deliver(2, "add a/2 late")
+    simulate(() => for _ in 0..2 { _ = run_apply() })
+    expect run_apply().exit_code == 0
+    power_loss()
+    expect whole_tree() == swap_done
+    expect run_status() == CommandResult { stdout: "complete through batch 3\n" }
+  })
+}
+
+test "a crash doesn't let a batch slip in under a change that went ahead" with scenarios {
+  set_time_limit(300s)
+  with_database("2 elsewhere\n", () => {
+    deliver(1, "add a/1 one")
+    _ = run_apply()
+    deliver(3, "move a b")
+    _ = simulate(() => run_apply())
+
+    // It's taken only if the move hadn't begun.
+    deliver(2, "remove a/1")
+    if run_apply().exit_code == 0 {
+      expect whole_tree() == ["b=(folder)"]
+    } else {
+      expect whole_tree() == ["b/1=one", "b=(folder)"]
+      expect run_status().stdout.contains("batch 2 is missing")
+    }
+  })
+}
+
+test "a database is made whole or not at all" with scenarios {
+  with_database("", () => check_all_or_nothing("init new --first 5", reads: ["status new feed"]))
+}
+
+test "two runs at once act as if one ran after the other" with scenarios {
+  set_time_limit(300s)
+  with_database("1 a\n", () => {
+    deliver(2, "move a b\nadd c/1 new\nmove c d")
+    check_concurrent("apply db feed", each("apply db feed", "status db feed"), reads: [
+      "status db feed",
+    ])
   })
 }
