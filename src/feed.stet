@@ -9,7 +9,7 @@ import ./branches { Branch }
 import ./changes { BadLine, Change }
 import ./index { BatchNumber, Index }
 
-pub const index_name = "index"
+const index_name = "index"
 const changes_name = "changes"
 const sums_name = "SHA256SUMS"
 
@@ -36,6 +36,11 @@ Unusable is Shown {
 pub type Feed { folder: io.Folder }
 
 pub fn Feed.open(path: Path) -> Feed { Feed { folder: io.Folder.open_to_read(path) } }
+
+// Returns whether a name at the top of a feed is the index's or a batch's.
+pub fn uses_name(name: [u8]) -> Bool {
+  name.utf8() is some(text) and (text == index_name or index.parse_number(text) is not none)
+}
 
 // With no index, nothing is announced.
 pub fn Feed.read_index(self) -> Index {

@@ -1,5 +1,6 @@
 // backfill init DATABASE [--first N]
 // backfill apply DATABASE FEED
+// backfill watch DATABASE FEED
 // backfill status DATABASE FEED
 //
 // Exits with 1 if something in the feed couldn't be used, and with 2 if it couldn't go on.
@@ -13,11 +14,13 @@ import ./index { BatchNumber, Index }
 import ./plan { Plan }
 import ./receiving
 import ./status
+import ./watching
 
 // Applies numbered batches of changes to a tree of articles, even if they arrive out of order.
 type Command =
   | init(database: cli.File, Init)  // make a database
   | apply(database: cli.File, feed: cli.File)  // take new batches, and make each change that can be
+  | watch(database: cli.File, feed: cli.File)  // apply now, and whenever something arrives
   | status(database: cli.File, feed: cli.File)  // list what each missing batch is blocking
 
 data Init {
@@ -48,6 +51,13 @@ fn apply(database_path: Path, feed_path: Path) -> u8 {
   exit_code
 }
 
+// The database is locked only during each pass. A signal needs no cleanup, as a crash needs none.
+fn watch(database_path: Path, feed_path: Path) -> u8 {
+  // A pass logs what it couldn't use, and the next one tries that again.
+  watching.follow(feed_path, () => { _ = apply(database_path, feed_path) })
+  0
+}
+
 fn show_status(database_path: Path, feed_path: Path) -> u8 {
   received = database.read_backlog(database_path)
   announced = read_index(Feed.open(feed_path))
@@ -63,6 +73,7 @@ fn run(command: Command) -> u8 {
       0
     }
     :apply(folder, source) => apply(folder.path(), source.path())
+    :watch(folder, source) => watch(folder.path(), source.path())
     :status(folder, source) => show_status(folder.path(), source.path())
   }
 }

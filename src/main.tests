@@ -2,7 +2,7 @@
 import random
 import server/scenarios {
   CommandResult, check_all_or_nothing, check_concurrent, power_loss, main_host, remove_file,
-  run_command, write_file,
+  run_command, start_command, becomes_true, write_file,
 }
 import ./model
 import ./publisher { batch_files }
@@ -350,5 +350,30 @@ test "two runs at once act as if one ran after the other" with scenarios {
     check_concurrent("apply db feed", each("apply db feed", "status db feed"), reads: [
       "status db feed",
     ])
+  })
+}
+
+test "a watcher applies each batch as it arrives, and lets the status be read" with scenarios {
+  with_database("", () => {
+    deliver(1, "add a/1 first")
+    watcher = start_command("watch db feed")
+    expect becomes_true(5s, () => articles() == "a/1=first")
+
+    deliver(3, "add b/1 third\nremove a/1")
+    expect becomes_true(5s, () => watcher.stdout().contains("batch 3: received"))
+    write_file("feed/index", "2 a\n")
+    expect becomes_true(5s, () => articles() == "a/1=first b/1=third")
+    expect run_status().stdout.contains("batch 2 is missing, and blocks 1 change")
+
+    // This one comes slowly, with its checksums first.
+    for (name, contents) in batch_files("add a/1 second\nadd a/2 second").reversed() {
+      write_file("feed/2/{name}", contents)
+      scenarios.wait(5s)
+    }
+
+    expect articles() == "a/2=second b/1=third"
+    expect watcher.exit_code() is none
+    watcher.signal(:term)
+    expect watcher.wait_for_exit(5s) is not none
   })
 }
