@@ -2,11 +2,66 @@
 # Runs the built program, $PROGRAM, on real files. It starts in an empty folder.
 set -eu
 
-mkdir -p feed/1
-echo 'add lancet/1.xml 1.xml' > feed/1/changes
-echo first > feed/1/1.xml
-(cd feed/1 && sha256sum changes 1.xml > SHA256SUMS)
+# Publishes batch $1 with the changes on standard input. Its one article is the file new.
+publish() {
+  mkdir -p "feed/$1"
+  cat > "feed/$1/changes"
+  echo "from $1" > "feed/$1/new"
+  (cd "feed/$1" && sha256sum -- * > SHA256SUMS)
+}
 
+# Waits up to 30 seconds for a command to succeed.
+eventually() {
+  for _ in $(seq 300); do
+    if "$@"; then return; fi
+    sleep 0.1
+  done
+  echo "never true: $*"
+  exit 1
+}
+
+mkdir -p feed outside db/tree
+echo kept > outside/1
+ln -s ../../outside db/tree/link
 "$PROGRAM" init db
+
+echo "Names with spaces, backslashes or bytes that aren't UTF-8 are kept as they are."
+odd=$(printf 'caf\351')
+mkdir feed/1
+echo odd > 'feed/1/back\slash'
+printf '%s\n' "add 'The BMJ/$odd' 'back\\slash'" 'add lancet/1 new' | publish 1
 "$PROGRAM" apply db feed
-test "$(cat db/tree/lancet/1.xml)" = first
+test "$(cat "db/tree/The BMJ/$odd")" = odd
+
+echo "A link in the tree doesn't lead a change out of it."
+printf '%s\n' 'add link/2 new' 'remove link/1' 'move link/1 stolen' 'remove link' | publish 2
+"$PROGRAM" apply db feed | grep -x 'batch 2: 1 applied, 3 skipped, 0 held'
+test "$(ls outside)" = 1
+
+echo "A path may be longer than the system's limit for one call."
+deep=$(for _ in $(seq 40); do printf '%0200d/' 0; done)
+printf '%s\n' "add deep/${deep}1 new" "move deep/${deep}1 shallow" "remove deep" | publish 3
+"$PROGRAM" apply db feed
+test "$(cat db/tree/shallow)" = 'from 3'
+test ! -e db/tree/deep
+
+echo "A watcher goes ahead of a gap, and releases the rest when it's filled."
+timeout 100 "$PROGRAM" watch db feed > watched 2> complaints &
+watcher=$!
+trap 'kill $watcher 2> /dev/null || true' EXIT
+echo '4 lancet/1' > feed/index
+printf '%s\n' 'move lancet archive/lancet' 'add cell/1 new' | publish 5
+eventually test -e db/tree/cell/1
+"$PROGRAM" status db feed | grep -x '  batch 5: move lancet archive/lancet'
+test ! -e db/tree/archive
+
+echo 'replace lancet/1 new' | publish 4
+eventually grep -qsx 'from 4' db/tree/archive/lancet/1
+test "$("$PROGRAM" status db feed)" = 'complete through batch 5'
+
+echo "It stops, and says why, if the feed is taken away."
+mv feed gone
+code=0
+wait $watcher || code=$?
+test $code = 2
+grep 'feed: no such file or folder' complaints

@@ -1,0 +1,121 @@
+#!/usr/bin/env python3
+"""Delivers many changes out of order to the built program, $PROGRAM, and kills it now and then.
+
+The tree has to end up as a plain in-order run over nested dictionaries makes it. Pass a number of
+batches to try another size.
+"""
+import hashlib
+import os
+import random
+import subprocess
+import sys
+import time
+
+PROGRAM = os.environ["PROGRAM"]
+BATCHES = int(sys.argv[1]) if len(sys.argv) > 1 else 20
+CHANGES_PER_BATCH = 2000
+JOURNALS = 20 * BATCHES
+rng = random.Random(1)
+
+
+def make_batch(number, tree):
+    """Returns a batch's changes, and applies them to the tree: {journal: {article: contents}}."""
+    changes = []
+    journals = [f"j{rng.randrange(JOURNALS)}" for _ in range(40)]
+    for at in range(CHANGES_PER_BATCH):
+        journal, article, kind = rng.choice(journals), f"{rng.randrange(1000)}.xml", rng.random()
+        path, file = f"{journal}/{article}", f"{number}.{at}"
+        if kind < 0.005:
+            to = f"j{JOURNALS + rng.randrange(JOURNALS)}"
+            if to == journal:
+                continue
+            changes.append(("move", journal, to))
+            journals.append(to)
+            if journal in tree and to not in tree:
+                tree[to] = tree.pop(journal)
+        elif kind < 0.1:
+            changes.append(("remove", path))
+            tree.get(journal, {}).pop(article, None)
+        elif kind < 0.2:
+            changes.append(("replace", path, file))
+            if article in tree.get(journal, {}):
+                tree[journal][article] = file
+        else:
+            changes.append(("add", path, file))
+            tree.setdefault(journal, {})[article] = file
+    return changes
+
+
+def write(path, text):
+    with open(path, "w") as file:
+        file.write(text)
+
+
+def read(path):
+    with open(path) as file:
+        return file.read()
+
+
+def deliver(number, changes):
+    files = {change[2]: change[2] for change in changes if change[0] in ("add", "replace")}
+    files["changes"] = "".join(" ".join(change) + "\n" for change in changes)
+    files["SHA256SUMS"] = "".join(
+        f"{hashlib.sha256(text.encode()).hexdigest()}  {name}\n" for name, text in files.items()
+    )
+    os.mkdir(f"feed/{number}")
+    for name, text in files.items():
+        write(f"feed/{number}/{name}", text)
+
+
+def run(command):
+    began = time.monotonic()
+    output = subprocess.check_output([PROGRAM, command, "db", "feed"], text=True)
+    print(f"{command}: {time.monotonic() - began:.1f} s, {len(output.splitlines())} lines")
+    return output
+
+
+def apply_with_kills():
+    """Sends each run SIGKILL a little later than the last, until one has time to finish."""
+    kills, seconds = 0, 0.01
+    while True:
+        try:
+            command = [PROGRAM, "apply", "db", "feed"]
+            subprocess.run(command, stdout=subprocess.DEVNULL, timeout=seconds, check=True)
+            print(f"apply: finished after {kills} kills")
+            return
+        except subprocess.TimeoutExpired:
+            kills, seconds = kills + 1, seconds * 1.3
+
+
+expected = {}
+batches = {number: make_batch(number, expected) for number in range(1, BATCHES + 1)}
+late = [2, BATCHES // 2, BATCHES // 4]
+
+os.mkdir("feed")
+with open("feed/index", "w") as index:
+    for number, changes in batches.items():
+        touched = {change[1] for change in changes} | {c[2] for c in changes if c[0] == "move"}
+        print(number, *sorted(touched), file=index)
+
+subprocess.check_call([PROGRAM, "init", "db"])
+for number, changes in batches.items():
+    if number not in late:
+        deliver(number, changes)
+
+run("apply")
+assert "batch 2 is missing, and blocks" in run("status")
+
+for number in late:
+    deliver(number, batches[number])
+    apply_with_kills()
+
+assert run("status") == f"complete through batch {BATCHES}\n"
+assert run("apply") == ""
+
+found = {
+    journal: {name: read(f"db/tree/{journal}/{name}") for name in os.listdir(f"db/tree/{journal}")}
+    for journal in os.listdir("db/tree")
+}
+assert found == expected
+assert os.listdir("db/state/batches") == []
+print(f"{sum(map(len, found.values()))} articles are as expected")
