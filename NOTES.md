@@ -9,6 +9,10 @@
   change has gone ahead there, it's taken as usual. Otherwise the in-order tree could only be had by
   undoing what readers have seen, which could revive a withdrawn article. So the whole batch is
   refused, and stays missing until the publisher sends one without that change.
+- **Should a withdrawal wait for a missing batch?** We decided yes, where that batch has announced
+  work at the same place, since it may move the article away or put another at its path. So an article
+  stays in the tree until then, and one that the late batch adds is there for a moment before the
+  withdrawal is made. Once it has been made, nothing older brings the article back.
 - **The spec gives no file formats,** so those in README.md are our own.
 
 ## Rules that must always hold
@@ -19,3 +23,23 @@
    change, and I can see which missing batches those are.
 5. A crash, a power cut or a second run at the same time never loses a change or makes it twice.
 6. A batch that's damaged or half delivered changes nothing, and no batch reaches outside the tree.
+
+## Other rules
+- Batches are numbered without gaps from 1, or from `--first`. Lower numbers in the feed are ignored.
+- `7` and `007` are the same batch. Any name in the feed that isn't a number below 2^63 - 1, or
+  `index`, is ignored.
+- Different contents under a number that was already received are refused, and the first ones stay.
+- A batch with any bad line is refused whole. A move's two paths can't contain each other, and no
+  change can name the whole tree.
+- A name has at most 255 bytes and no ASCII control characters. Names are compared byte for byte.
+- Missing folders above an add or a move are made, and a folder stays when it becomes empty.
+- A later batch's `add` may bring a withdrawn article back. A `replace` never does.
+- Links below the top of the feed or the tree are never followed. One in the tree counts as an article.
+- In the index, `.` is the whole tree, a number alone touches nothing, and several lines for one batch
+  add up. A last line with no line break doesn't count yet.
+- An index with a bad line is ignored as a whole, so changes are only made up to the first gap.
+- The status lists a change under each missing batch that would hold it even if the others were empty.
+  It counts a batch that was refused as missing, and only `apply` and `watch` say why.
+- Runs on one database take turns. `watch` holds it only while it's applying, goes on after a refused
+  batch, and exits with 2 if the disk fails or the feed is removed.
+- After a crash, a skipped change may be reported again.
