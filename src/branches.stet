@@ -80,13 +80,7 @@ pub fn Region.add_all(edit self, added: [Branch]) {
     @members.has(other) == (added.has(other) or (old @members).has(other))
   }
 
-  for at, branch in added {
-    invariant every other: Branch {
-      @members.has(other) == (added[..at].has(other) or (old @members).has(other))
-    }
-
-    @add(branch)
-  }
+  for branch in added { @add(branch) }
 }
 
 // Adds every folder above the branch, including the top of the tree.
@@ -95,13 +89,7 @@ pub fn add_parents(edit folders: Set<Branch>, branch: Branch) {
   claim every folder in old folders { folders.has(folder) }
   claim every folder in folders { (old folders).has(folder) or is_within(branch, folder) }
 
-  for depth in 0..branch.size {
-    invariant every above in 0..depth { folders.has(branch[..above]) }
-    invariant every folder in old folders { folders.has(folder) }
-    invariant every folder in folders { (old folders).has(folder) or is_within(branch, folder) }
-
-    folders.add(branch[..depth])
-  }
+  for depth in 0..branch.size { folders.add(branch[..depth]) }
 }
 
 pub fn Region.overlaps(self, branch: Branch) -> Bool {

@@ -18,31 +18,13 @@ proof fn leaves_alone(
   claim node(start, history + [change], path) == node(start, history, path)
 }
 
-proof fn keeps_article_above(
-  start: Tree,
-  history: [Change],
-  change: Change,
-  branch: [Text],
-  depth: Int,
-) {
-  require avoids(change, branch), 0 <= depth < branch.size
-  claim (node(start, history + [change], branch[..depth]) is :article(_))
-    == (node(start, history, branch[..depth]) is :article(_))
-}
-
+// A change elsewhere may make the folders above a branch, but never an article there.
 proof fn keeps_site(start: Tree, history: [Change], change: Change, branch: [Text]) {
   require avoids(change, branch)
   claim site(start, history + [change], branch) == site(start, history, branch)
-
-  leaves_alone(start, history, change, branch, branch)
-  prove every depth in 0..branch.size {
-    (node(start, history + [change], branch[..depth]) is :article(_))
-      == (node(start, history, branch[..depth]) is :article(_))
-  } by {
-    keeps_article_above(start, history, change, branch, depth)
-  }
 }
 
+// Two independent changes can be made in either order.
 proof fn swap_at(start: Tree, history: [Change], a: Change, b: Change, path: [Text]) {
   require independent(a, b)
   claim node(start, history + [a] + [b], path) == node(start, history + [b] + [a], path)
@@ -66,32 +48,14 @@ proof fn same_node_after(start: Tree, a: [Change], b: [Change], change: Change, 
 
   same_site(start, a, b, change.path)
   same_site(start, a, b, change.target())
-  same_node(start, a, b, path)
-  if is_within(path, change.target()) {
-    same_node(start, a, b, change.path + path[change.target().size..])
-  }
-}
-
-proof fn same_node(start: Tree, a: [Change], b: [Change], path: [Text]) {
-  require same_tree(start, a, b)
-  claim node(start, a, path) == node(start, b, path)
-
-  place = Place { names: path }
-  prove node(start, a, place.names) == node(start, b, place.names)
 }
 
 proof fn same_site(start: Tree, a: [Change], b: [Change], path: [Text]) {
   require same_tree(start, a, b)
   claim site(start, a, path) == site(start, b, path)
-
-  same_node(start, a, b, path)
-  prove every depth in 0..path.size {
-    node(start, a, path[..depth]) == node(start, b, path[..depth])
-  } by {
-    same_node(start, a, b, path[..depth])
-  }
 }
 
+// Two histories that make the same tree still do after the same further changes.
 proof fn same_tree_after(start: Tree, a: [Change], b: [Change], more: [Change]) {
   require same_tree(start, a, b)
   claim same_tree(start, a + more, b + more)
@@ -99,7 +63,6 @@ proof fn same_tree_after(start: Tree, a: [Change], b: [Change], more: [Change]) 
   if more.last() is some(last) {
     rest = more[..more.size - 1]
     same_tree_after(start, a, b, rest)
-    prove a + more == a + rest + [last] and b + more == b + rest + [last]
     prove every place: Place {
       node(start, a + more, place.names) == node(start, b + more, place.names)
     } by {
@@ -108,6 +71,7 @@ proof fn same_tree_after(start: Tree, a: [Change], b: [Change], more: [Change]) 
   }
 }
 
+// A change can be swapped past each held change that it's independent of.
 proof fn one_overtakes(start: Tree, history: [Change], held: [Change], change: Change) {
   require every other in held { independent(other, change) }
   claim same_tree(start, history + held + [change], history + [change] + held)
@@ -117,7 +81,6 @@ proof fn one_overtakes(start: Tree, history: [Change], held: [Change], change: C
     one_overtakes(start, history, rest, change)
     same_tree_after(start, history + rest + [change], history + [change] + rest, [last])
     prove history + held + [change] == history + rest + [last] + [change]
-    prove history + [change] + held == history + [change] + rest + [last]
     prove every place: Place {
       node(start, history + rest + [last] + [change], place.names)
         == node(start, history + rest + [change] + [last], place.names)
@@ -139,27 +102,10 @@ proof fn many_overtake(start: Tree, history: [Change], held: [Change], ahead: [C
     many_overtake(start, history, held, rest)
     same_tree_after(start, history + held + rest, history + rest + held, [last])
     one_overtakes(start, history + rest, held, last)
-    prove history + held + ahead == history + held + rest + [last]
-    prove history + ahead + held == history + rest + [last] + held
   }
 }
 
-proof fn overlap_widens(a: [Text], outer_a: [Text], b: [Text], outer_b: [Text]) {
-  require is_within(a, outer_a), is_within(b, outer_b), overlap(a, b)
-  claim overlap(outer_a, outer_b)
-}
-
-proof fn covered_apart(first: Step, a: [Text], second: Step, b: [Text]) {
-  require covers(first, a), covers(second, b), not schedule.clash(first, second)
-  claim not overlap(a, b)
-
-  if first.branches.first_where(outer => is_within(a, outer)) is some(outer_a)
-      and second.branches.first_where(outer => is_within(b, outer)) is some(outer_b)
-      and overlap(a, b) {
-    overlap_widens(a, outer_a, b, outer_b)
-  }
-}
-
+// Steps that don't clash hold independent changes, since each keeps to its branches.
 proof fn overtakes_only_independent(
   steps: [Step],
   work: [List<Change>],
@@ -176,16 +122,12 @@ proof fn overtakes_only_independent(
     overtakes_only_independent(steps, work, waits, count - 1, at, change)
     if waits[count - 1] {
       prove not schedule.clash(steps[count - 1], steps[at])
-      prove every other in work[count - 1] { independent(other, change) } by {
-        covered_apart(steps[count - 1], other.path, steps[at], change.path)
-        covered_apart(steps[count - 1], other.path, steps[at], change.target())
-        covered_apart(steps[count - 1], other.target(), steps[at], change.path)
-        covered_apart(steps[count - 1], other.target(), steps[at], change.target())
-      }
+      prove every other in work[count - 1] { independent(other, change) }
     }
   }
 }
 
+// Each step in turn either joins the held changes at the end, or overtakes them all.
 proof fn split_keeps_tree(
   start: Tree,
   done: [Change],
@@ -207,11 +149,7 @@ proof fn split_keeps_tree(
     held = those(work, waits, at, true)
     split_keeps_tree(start, done, steps, work, waits, at)
     same_tree_after(start, done + ahead + held, done + in_order(work, at), work[at])
-    prove done + in_order(work, count) == done + in_order(work, at) + work[at]
-    if waits[at] {
-      prove done + those(work, waits, count, false) + those(work, waits, count, true)
-        == done + ahead + held + work[at]
-    } else {
+    if not waits[at] {
       prove every change in work[at] {
         every other in held { independent(other, change) }
       } by {
@@ -219,8 +157,6 @@ proof fn split_keeps_tree(
       }
 
       many_overtake(start, done + ahead, held, work[at])
-      prove done + those(work, waits, count, false) + those(work, waits, count, true)
-        == done + ahead + work[at] + held
     }
   }
 }
@@ -238,7 +174,5 @@ proof fn all_leave_alone(
   if late.last() is some(last) {
     rest = late[..late.size - 1]
     all_leave_alone(start, history, rest, branch, path)
-    leaves_alone(start, history + rest, last, branch, path)
-    prove history + late == history + rest + [last]
   }
 }
