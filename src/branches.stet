@@ -1,5 +1,6 @@
 // Places in the tree, and when two of them can affect each other.
 import shlex
+import system
 
 // The names that lead from the top of the tree to an article or a folder. A branch also stands for
 // everything below it, so the empty branch is the whole tree.
@@ -18,7 +19,11 @@ pub fn parse(path: Str) -> Branch? {
 
   var branch = Branch()
   if path == "." { return branch }
-  for name in path.trim_suffix("/").split('/') {
+
+  // Quotes in the middle of a character leave its bytes as escapes, which would be a second
+  // spelling.
+  spelled = system.decode_file_name(system.raw_name_bytes(path))
+  for name in spelled.trim_suffix("/").split('/') {
     if not is_name(name) { return none }
     branch.push(name)
   }
@@ -27,7 +32,7 @@ pub fn parse(path: Str) -> Branch? {
 }
 
 fn is_name(name: Str) -> Bool {
-  1 <= name.size <= max_name_bytes
+  1 <= system.raw_name_bytes(name).size <= max_name_bytes
     and name != "."
     and name != ".."
     and not name.has('/')

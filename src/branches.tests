@@ -13,6 +13,18 @@ test "a name that Linux can't store, or that can't be printed, is refused" {
   expect parse(each("n".repeat(256), "a\nb", "a\u{0}b", "a\u{7f}")) is none
 }
 
+test "a name's size is counted in its bytes on the disk, even if they aren't UTF-8" {
+  expect parse(system.decode_file_name(List.filled(255, u8(0xe9)))) is not none
+  expect parse(system.decode_file_name(List.filled(256, u8(0xe9)))) is none
+}
+
+test "a path is the same branch however its bytes were split up as they were read" {
+  path = "café/€\u{fffd}".bytes
+  at = each(0..=path.size)
+  expect parse(system.decode_file_name(path[..at]) + system.decode_file_name(path[at..]))
+    == ["café", "€\u{fffd}"]
+}
+
 // One name begins with the other, which doesn't make them overlap.
 type Name = a | ab
 

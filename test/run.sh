@@ -33,6 +33,19 @@ printf '%s\n' "add 'The BMJ/$odd' 'back\\slash'" 'add lancet/1 new' | publish 1
 "$PROGRAM" apply db feed
 test "$(cat "db/tree/The BMJ/$odd")" = odd
 
+echo "A name is the same if a quote splits one of its characters."
+mkdir -p split/feed
+(
+  cd split
+  "$PROGRAM" init db
+  printf "1 caf\303'\251'\n" > feed/index
+  echo 'move café bistro' | publish 2
+  "$PROGRAM" apply db feed
+  printf "add caf\303'\251' new\n" | publish 1
+  "$PROGRAM" apply db feed
+  test "$(ls db/tree)" = bistro
+)
+
 echo "A link in the tree doesn't lead a change out of it."
 printf '%s\n' 'add link/2 new' 'remove link/1' 'move link/1 stolen' 'remove link' | publish 2
 "$PROGRAM" apply db feed | grep -x 'batch 2: 1 applied, 3 skipped, 0 held'
