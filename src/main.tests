@@ -4,6 +4,7 @@ import server/scenarios {
   CommandResult, check_all_or_nothing, check_concurrent, power_loss, main_host, remove_file,
   run_command, start_command, becomes_true, write_file,
 }
+import ./history { History, Outcome }
 import ./model
 import ./publisher { batch_files }
 
@@ -274,6 +275,93 @@ test "in any order of arrival, the tree has just the changes that can't be affec
 
     expect whole_tree() == model.tree_after(batches.flat_map(batch => batch.edits))
     expect run_status() == CommandResult { stdout: "complete through batch {batches.size}\n" }
+  })
+}
+
+// Runs a scene on a machine whose database has just been made from the history's baseline.
+fn with_history(seed: u64, scene: fn(edit History)) {
+  var drawn = History(seed)
+  baseline = drawn.baseline_files().map(((path, contents)) => ("db/tree/{path}", contents))
+  files = baseline.map(file => (file.0[..], file.1.bytes))
+  scenarios.run(main, autostart: false, files: files, () => {
+    expect run_command("init db --first {drawn.first}") == CommandResult {}
+    scene(edit drawn)
+  })
+}
+
+// Replaces all that's in the feed.
+fn write_feed(drawn: History) {
+  main_host().run_function(() => io.remove_tree("feed") catch e { panic("the feed stays: {e}") })
+  for (name, contents) in drawn.feed_files() { write_file("feed/{name}", contents) }
+}
+
+fn outcome_of(run: CommandResult) -> Outcome {
+  Outcome {
+    exit_code: run.exit_code,
+    received: run.stdout.lines()
+      .filter_map(line => (try line.strip_suffix(": received")).trim_prefix("batch ").to_int()),
+    refused: run.stderr.lines()
+      .filter_map(line => (try line.strip_prefix("backfill: batch ")).cut(' ').0.to_int()),
+  }
+}
+
+// Applies the feed as it is now, and compares the run and its tree with the plain version's.
+fn apply_and_compare(edit drawn: History) -> Outcome {
+  write_feed(drawn)
+  outcome = outcome_of(run_apply())
+  expect outcome == drawn.apply()
+  expect whole_tree() == drawn.tree_now()
+  outcome
+}
+
+// Delivers all that's left, and sends each batch again if it's refused.
+fn finish_history(edit drawn: History) {
+  drawn.publish_all()
+  loop {
+    number = apply_and_compare(edit drawn).refused.last() else break
+    drawn.resend(number)
+  }
+}
+
+test "whatever the index says and however batches arrive, the tree ends up as it would in order" (
+  seed: u64,
+) with scenarios {
+  set_time_limit(120s)
+  with_history(seed, (edit drawn) => {
+    for _ in 0..5 {
+      drawn.publish_more()
+      _ = apply_and_compare(edit drawn)
+    }
+
+    finish_history(edit drawn)
+    expect whole_tree() == drawn.tree_in_order()
+
+    // Every batch is still in the feed, and is known for what it is.
+    before = database_files()
+    expect run_apply() == CommandResult {}
+    expect database_files() == before
+  })
+}
+
+// This asks nothing of the plain version, which could share a mistake in the rules.
+test "once a withdrawal has had its turn, no older article turns up there" (seed: u64)
+    with scenarios {
+  var rng = random.new(seed)
+  batches = model.random_batches(edit rng)
+  withdrawn = model.random_path(edit rng, 1 + rng.below(3))
+  last = batches.size + 1
+  var arrivals = List.filled_by(batches.size, at => at)
+  rng.shuffle(edit arrivals)
+
+  // The index says that no batch touches anything, so the withdrawal goes ahead at once.
+  with_database(List.filled_by(last, at => "{at + 1}\n").join(""), () => {
+    deliver(last, "remove {withdrawn}")
+    expect run_apply().stdout.contains("1 skipped, 0 held")
+    for at in arrivals {
+      deliver(at + 1, batches[at].edits.map(step => step.line()).join("\n"))
+      _ = run_apply()
+      expect not whole_tree().any(entry => entry.starts_with("{withdrawn}="))
+    }
   })
 }
 

@@ -21,11 +21,11 @@ pub fn Edit.line(self) -> Text {
 
 fn is_inside(path: Str, outer: Str) -> Bool { outer == "." or "{path}/".starts_with("{outer}/") }
 
-fn any_overlap(first: [Text], second: [Text]) -> Bool {
+pub fn any_overlap(first: [Text], second: [Text]) -> Bool {
   first.any(a => second.any(b => is_inside(a, b) or is_inside(b, a)))
 }
 
-const folder = "(folder)"
+pub const folder = "(folder)"
 
 // Returns each path of the tree that these edits make, and what's there.
 pub fn tree_after(edits: [Edit]) -> List<Text> {
@@ -118,7 +118,7 @@ fn random_edit(edit rng: random.Rng, file: Str) -> Edit {
   }
 }
 
-fn random_path(edit rng: random.Rng, depth: Int) -> Text {
+pub fn random_path(edit rng: random.Rng, depth: Int) -> Text {
   var path: Text = ["a", "ab", "c", "d"][rng.below(4)]
   for _ in 1..depth { path += ["/a", "/ab"][rng.below(2)] }
   path
