@@ -178,3 +178,64 @@ pub fn History.tree_now(self) -> List<Text> {
 pub fn History.tree_in_order(self) -> List<Text> {
   model.tree_after(@baseline + @batches.flat_map(batch => batch.edits))
 }
+
+// Returns what `backfill status` should print.
+pub fn History.status(self) -> Text {
+  complete = @batches.find_where(
+    batch => not batch.is_received or batch.made.size < batch.edits.size
+  ) else @batches.size
+  var lines: List<Text> = [
+    if complete == 0 {
+      "no batch is complete yet, and the first is {@first}"
+    } else {
+      "complete through batch {@first + complete - 1}"
+    },
+  ]
+
+  unfinished =
+    @batches.filter(batch => batch.is_received).sum(batch => batch.edits.size - batch.made.size)
+  ready = unfinished - @held_by(_ => true).size
+  if ready > 0 {
+    lines.push("{ready.with_noun("change", "changes")} ready for the next apply")
+  }
+
+  for gap in @gaps() {
+    held = @held_by(number => number == gap[0])
+    count = held.size.with_noun("change", "changes")
+    lines.push(
+      if gap.size > 1 {
+        "batches {gap[0]} to {gap[gap.size - 1]} are missing and not in the index, and block {count}"
+      } else if @announced_for(@batches[gap[0] - @first]) is none {
+        "batch {gap[0]} is missing and not in the index, and blocks {count}"
+      } else {
+        "batch {gap[0]} is missing, and blocks {count}"
+      }
+    )
+
+    for (number, at) in held {
+      lines.push("  batch {number}: {@batches[number - @first].edits[at].summary()}")
+    }
+  }
+
+  lines.join("\n") + "\n"
+}
+
+// Returns the missing batches that the database can know of. Neighbors that aren't in the index
+// make one gap.
+fn History.gaps(self) -> List<List<Int>> {
+  last = @batches.find_last_where(batch => batch.is_received or @announced_for(batch) is not none)
+    else -1
+  var gaps = List<List<Int>>(), is_in_run = false
+  for batch in @batches[..last + 1] {
+    is_unknown = not batch.is_received and @announced_for(batch) is none
+    if is_unknown and is_in_run {
+      gaps[gaps.size - 1].push(batch.number)
+    } else if not batch.is_received {
+      gaps.push([batch.number])
+    }
+
+    is_in_run = is_unknown
+  }
+
+  gaps
+}

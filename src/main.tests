@@ -343,6 +343,23 @@ test "whatever the index says and however batches arrive, the tree ends up as it
   })
 }
 
+test "before and after each run, the status lists what each missing batch blocks" (seed: u64)
+    with scenarios {
+  set_time_limit(120s)
+  with_history(seed, (edit drawn) => {
+    for _ in 0..4 {
+      drawn.publish_more()
+      write_feed(drawn)
+      before = database_files()
+      expect run_status().stdout == drawn.status()
+      expect database_files() == before
+
+      _ = apply_and_compare(edit drawn)
+      expect run_status().stdout == drawn.status()
+    }
+  })
+}
+
 // This asks nothing of the plain version, which could share a mistake in the rules.
 test "once a withdrawal has had its turn, no older article turns up there" (seed: u64)
     with scenarios {
