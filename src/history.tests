@@ -83,11 +83,22 @@ pub fn History.publish_all(edit self) {
   for edit batch in @batches { batch.delivery = :whole }
 }
 
+pub fn History.take_out_of_feed(edit self, number: Int) {
+  @batches[number - @first].delivery = :absent
+}
+
 // Sends a refused batch again, without the edits that came too late.
 pub fn History.resend(edit self, number: Int) {
   at = number - @first
   ahead = @paths_made_after(at)
   @batches[at].edits.retain(step => not any_overlap(ahead, step.paths()))
+}
+
+// The same, for when a crash has left it unknown which later edits were made.
+pub fn History.resend_cautiously(edit self, number: Int) {
+  at = number - @first
+  later = @batches[at + 1..].flat_map(batch => batch.edits).flat_map(step => step.paths())
+  @batches[at].edits.retain(step => not any_overlap(later, step.paths()))
 }
 
 // Returns the name and contents of each file that's in the feed now.

@@ -444,6 +444,58 @@ test "a crash doesn't let a batch slip in under a change that went ahead" with s
   })
 }
 
+// Gets partway through a history, with more in the feed that no run has seen.
+fn begin_history(edit drawn: History) {
+  for _ in 0..2 { drawn.publish_more() }
+  _ = apply_and_compare(edit drawn)
+  for _ in 0..3 { drawn.publish_more() }
+  write_feed(drawn)
+}
+
+test "whatever fails in a run on drawn batches, the next one leaves what it should have" (seed: u64)
+    with scenarios {
+  set_time_limit(300s)
+  with_history(seed, (edit drawn) => {
+    begin_history(edit drawn)
+    failed = simulate(() => run_apply())
+
+    // A batch that couldn't be read was missing to that run, so it's missing to the next one too.
+    for number in outcome_of(failed).refused { drawn.take_out_of_feed(number) }
+    write_feed(drawn)
+
+    expected = drawn.apply()
+    again = outcome_of(run_apply())
+    expect again.exit_code == expected.exit_code and again.refused == expected.refused
+    power_loss()
+    expect whole_tree() == drawn.tree_now()
+    expect run_status().stdout == drawn.status()
+
+    finish_history(edit drawn)
+    expect whole_tree() == drawn.tree_in_order()
+  })
+}
+
+test "if the feed moves on after a failed run, the tree still ends up as it would in order" (
+  seed: u64,
+) with scenarios {
+  set_time_limit(300s)
+  with_history(seed, (edit drawn) => {
+    begin_history(edit drawn)
+    _ = simulate(() => run_apply())
+
+    drawn.publish_more()
+    drawn.publish_all()
+    write_feed(drawn)
+    for number in outcome_of(run_apply()).refused { drawn.resend_cautiously(number) }
+    write_feed(drawn)
+    expect run_apply().exit_code == 0
+
+    power_loss()
+    expect whole_tree() == drawn.tree_in_order()
+    expect run_status().stdout.lines().size == 1
+  })
+}
+
 test "a database is made whole or not at all" with scenarios {
   with_database("", () => check_all_or_nothing("init new --first 5", reads: ["status new feed"]))
 }
