@@ -42,4 +42,5 @@
   It counts a batch that was refused as missing, and only `apply` and `watch` say why.
 - Runs on one database take turns. `watch` holds it only while it's applying, goes on after a refused
   batch, and exits with 2 if the disk fails or the feed is removed.
-- After a crash, a skipped change may be reported again.
+- After a crash, a skipped change may be reported again. A change that had begun is finished by the
+  next run whatever the index says by then, so the status counts it as ready.

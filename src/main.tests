@@ -444,6 +444,29 @@ test "a crash doesn't let a batch slip in under a change that went ahead" with s
   })
 }
 
+test "the status never calls a change blocked that the next run will finish" with scenarios {
+  set_time_limit(300s)
+  with_database("", () => {
+    deliver(2, "add a/1 first\nadd b/1 second")
+    _ = run_apply()
+    write_file("feed/index", "1 c\n")
+    _ = simulate(() => run_apply())
+    power_loss()  // A later one could undo a save that the status had seen.
+
+    // The index takes back what it said, but changes that have begun can't be held any more.
+    write_file("feed/index", "")
+    before = run_status().stdout
+    run = run_apply()
+    ready = if run.stdout.contains("finished 2 changes") {
+      "2 changes ready for the next apply\n"
+    } else {
+      ""
+    }
+
+    expect before == run_status().stdout.replace("batch 1 is", "{ready}batch 1 is")
+  })
+}
+
 // Gets partway through a history, with more in the feed that no run has seen.
 fn begin_history(edit drawn: History) {
   for _ in 0..2 { drawn.publish_more() }

@@ -1,5 +1,6 @@
-// Lines up a database's unfinished changes with its missing batches, to say which changes can be
-// made now and what the others are waiting for.
+// Lines up a database's pending changes with its missing batches, to say which changes can be made
+// now and what the others are waiting for. A change that has started is left out, since a run
+// finishes those first, whatever the index says by then.
 import ./backlog { Backlog }
 import ./branches { Branch, Region }
 import ./index { Index }
@@ -21,7 +22,7 @@ pub fn Plan.new(received: Backlog, announced: Index) -> Plan {
   for (number, batch) in received.open.pairs() {
     plan.add_missing(announced, next, number)
     for at, change in batch.changes {
-      if batch.progress[at] == :done { continue }
+      if batch.progress[at] != :pending { continue }
       plan.add(:change(ChangeId { batch: number, at }), change.branches())
     }
 

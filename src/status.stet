@@ -10,7 +10,8 @@ pub fn print(received: Backlog, planned: Plan) {
     Console.print("complete through batch {settled.next() - 1}")
   }
 
-  ready = planned.rounds().sum(round => round.positions.size)
+  var ready = planned.rounds().sum(round => round.positions.size)
+  for (_, batch) in received.open.pairs() { ready += batch.started().size }
   if ready > 0 {
     Console.print("{ready.with_noun("change", "changes")} ready for the next apply")
   }
