@@ -39,29 +39,77 @@ pub Settled is Bytes { is_saved = true }
 pub fn Settled.next(self) -> Int { @first + @fingerprints.size }
 
 // `open` has the other batches that have been received, by number.
-pub data Backlog { settled: Settled, open: SortedMap<Int, Batch> = SortedMap.new() }
+pub type Backlog { pub readonly settled: Settled, pub readonly open: SortedMap<Int, Batch> }
+  claim @open.is_valid()
+  claim every entry in @open.entries() {
+    @settled.first + @settled.fingerprints.size <= entry.key < Int.max_value()
+  }
 
-pub fn Backlog.batch(self, number: Int) -> edit Batch {
+  // A batch that has been received is known by the same fingerprint from then on, settled or not.
+  claim every method {
+    every number: BatchNumber {
+      if (old self).fingerprint_of(number) is some(known) { @fingerprint_of(number) == known }
+    }
+  }
+
+pub fn Backlog.new(take settled: Settled) -> Backlog { Backlog { settled, open: SortedMap.new() } }
+
+// The database is owed a batch of this number, and hasn't received it.
+pub spec fn Backlog.lacks(self, number: Int) -> Bool {
+  number >= @settled.first + @settled.fingerprints.size and not @open.has(number)
+}
+
+pub fn Backlog.batch(self, number: Int) -> read Batch {
   @open.get(number) else panic("only open batches are looked up")
 }
 
 // Returns none if that batch hasn't been received.
 pub fn Backlog.fingerprint_of(self, number: BatchNumber) -> Digest? {
+  claim (result is none) == (number < @settled.first or @lacks(number))
+
   if @open.get(number) is some(batch) { return batch.fingerprint }
   @settled.fingerprints.get(number - @settled.first)
 }
 
+pub fn Backlog.add(edit self, number: BatchNumber, take batch: Batch) {
+  proved require @lacks(number)
+  claim @fingerprint_of(number) == (old batch).fingerprint
+  claim every other: Int { other == number or @lacks(other) == (old self).lacks(other) }
+
+  _ = @open.put(number, batch)
+}
+
+pub fn Backlog.mark(edit self, number: Int, at: Size, progress: Progress) {
+  claim every other: Int { @lacks(other) == (old self).lacks(other) }
+
+  edit batch = @open.get(number) else panic("only open batches are marked")
+  batch.progress[at] = progress
+}
+
 // Settles each batch that's finished and has nothing unsettled before it, and returns how many.
 pub fn Backlog.settle(edit self) -> Int {
-  var count = 0
-  while @open.get(@settled.next()) is some(batch) and batch.unfinished() == 0 {
-    fingerprint = batch.fingerprint
-    _ = @open.remove(@settled.next())
-    @settled.fingerprints.push(fingerprint)
-    count += 1
+  // Neither a missing batch nor an unfinished change is ever forgotten.
+  claim every number: Int { @lacks(number) == (old self).lacks(number) }
+  claim every number: Int {
+    if (old self).open.get(number) is some(batch) and not batch.progress.all(it => it == :done) {
+      @open.get(number) == batch
+    }
   }
 
+  var count = 0
+  while @settle_next() { count += 1 }
   count
+}
+
+// Returns false if the next batch is missing or unfinished.
+fn Backlog.settle_next(edit self) -> Bool {
+  batch = @open.get(@settled.next()) else return false
+  if batch.unfinished() > 0 { return false }
+
+  fingerprint = batch.fingerprint
+  _ = @open.remove(@settled.next())
+  @settled.fingerprints.push(fingerprint)
+  true
 }
 
 pub data Overtaken { batch: Int, change: Change }

@@ -3,12 +3,12 @@ fn batch(mark: u8, text: Str, progress: [Progress]) -> Batch {
 }
 
 test "batches are settled up to the first that's missing or unfinished, and stay known" {
-  var backlog = Backlog { settled: Settled { first: 7 } }
-  _ = backlog.open.put(8, batch(8, "remove a", [:done]))
-  _ = backlog.open.put(9, batch(9, "remove a", [each(Progress.pending, Progress.started)]))
+  var backlog = Backlog(Settled { first: 7 })
+  backlog.add(8, batch(8, "remove a", [:done]))
+  backlog.add(9, batch(9, "remove a", [each(Progress.pending, Progress.started)]))
   expect backlog.settle() == 0
 
-  _ = backlog.open.put(7, batch(7, "", []))
+  backlog.add(7, batch(7, "", []))
   expect backlog.settle() == 2
   expect backlog.settled.next() == 9 and backlog.open.keys() == [9]
   expect [6, 7, 8, 9, 10].filter_map(number => backlog.fingerprint_of(number)).map(it => it[0])
@@ -16,8 +16,8 @@ test "batches are settled up to the first that's missing or unfinished, and stay
 }
 
 test "a batch is overtaken only by a later change that has begun, where it has work" {
-  var backlog = Backlog { settled: Settled { first: 1 } }
-  _ = backlog.open.put(3, batch(3, "move a b\nremove c\nremove d", [:done, :pending, :started]))
+  var backlog = Backlog(Settled { first: 1 })
+  backlog.add(3, batch(3, "move a b\nremove c\nremove d", [:done, :pending, :started]))
 
   expect backlog.overtaken_by(2, changes.parse(each("add a/1 f", "move x b", "remove d")))?.batch
     == 3

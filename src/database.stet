@@ -93,13 +93,13 @@ fn stored_batches(top: io.Folder) -> List<BatchNumber> {
 }
 
 fn load_backlog(top: io.Folder) -> Backlog {
-  var received = Backlog { settled: load<Settled>(top, settled_path) }
+  var received = Backlog(load<Settled>(top, settled_path))
   for number in stored_batches(top) {
-    if number < received.settled.next() { continue }
+    if number < received.settled.next() or received.open.has(number) { continue }
     SavedChanges { fingerprint, changes } = load<SavedChanges>(top, "{batch_path(number)}/changes")
     SavedProgress { progress } = load<SavedProgress>(top, "{batch_path(number)}/progress")
     if progress.size != changes.size { fail DatabaseError.damaged(top.name_of(batch_path(number))) }
-    _ = received.open.put(number, Batch { fingerprint, changes, progress })
+    received.add(number, Batch { fingerprint, changes, progress })
   }
 
   received
@@ -123,6 +123,10 @@ pub fn Database.store<E>(
   take batch: Batch,
   copy_article: fn(Branch, io.File) fails E,
 ) {
+  proved require @received.lacks(number)
+  claim if succeeds { @received.fingerprint_of(number) == (old batch).fingerprint }
+  claim if fails { identical(@received, old @received) }
+
   @top.make_folders(incoming_path, durable: false)
   incoming = @top.subfolder(incoming_path)
   for at, change in batch.changes {
@@ -145,14 +149,14 @@ pub fn Database.store<E>(
   )
   incoming.sync_tree()
   @top.rename(incoming_path, batch_path(number))
-  _ = @received.open.put(number, batch)
+  @received.add(number, batch)
 }
 
 pub fn Database.open_tree(self) -> Tree { Tree(@top.subfolder(tree_name)) }
 
 // This lasts only once `save_progress` has been called.
 pub fn Database.mark(edit self, number: Int, at: Size, progress: Progress) {
-  @received.batch(number).progress[at] = progress
+  @received.mark(number, at, progress)
 }
 
 pub fn Database.save_progress(self, number: Int) {
@@ -171,6 +175,9 @@ fn slot_name(at: Size) -> Text { "{at}" }
 
 // Drops all but the fingerprints of the batches that are over.
 pub fn Database.settle(edit self) {
+  // A batch's folder is all that shows that it was received, until its fingerprint is saved.
+  claim before Database.remove_leftovers(_) { io.Folder.save returned _ }
+
   if @received.settle() == 0 { return }
   @top.save(settled_path, bytes.encode(@received.settled))
   @remove_leftovers()

@@ -70,6 +70,21 @@ test "another batch under the same number is refused" with scenarios {
   })
 }
 
+test "a batch is still known once it's settled" with scenarios {
+  with_database("", () => {
+    deliver(1, "add a/1 retracted")
+    deliver(2, "remove a/1")
+    _ = run_apply()
+    before = database_files()
+    power_loss()
+
+    is_same = each(true, false)
+    deliver(1, if is_same { "add a/1 retracted" } else { "add a/1 other" })
+    expect run_apply().exit_code == if is_same { 0 } else { 1 }
+    expect database_files() == before and articles() == ""
+  })
+}
+
 test "a damaged batch changes nothing, and is taken once it's whole" with scenarios {
   with_database("", () => {
     before = database_files()

@@ -3,9 +3,9 @@ import ./changes
 
 // Plans for a database that starts at batch 1, and has made none of these batches' changes.
 fn plan_for(index_text: Str, batches: [(Int, Str)]) -> Plan {
-  var received = Backlog { settled: Settled { first: 1 } }
+  var received = Backlog(Settled { first: 1 })
   for (number, text) in batches {
-    _ = received.open.put(number, Batch.new([0; 32], changes.parse(text)))
+    received.add(number, Batch.new([0; 32], changes.parse(text)))
   }
 
   Plan(received, index.parse(index_text))

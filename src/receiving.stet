@@ -42,6 +42,14 @@ fn complain(number: Int, reason: Str) {
 }
 
 fn receive(edit db: Database, source: Feed, number: BatchNumber, name: Str) {
+  proved require number >= db.received.settled.first
+
+  // A batch that's taken is known from then on.
+  claim if succeeds { not db.received.lacks(number) }
+
+  // One that's refused adds no change for this run to make.
+  claim if fails { identical(db.received, (old db).received) }
+
   // A batch that the database already knows is never stored again.
   claim if (old db).received.fingerprint_of(number) is not none {
     Database.store never called and identical(db.received, (old db).received)
