@@ -1,8 +1,8 @@
 // What a database knows about the batches that it has received.
 import bytes { Bytes }
 import sorted { SortedMap }
-import ./branches { Region }
-import ./changes { Change }
+import ./branches { Branch, Region }
+import ./changes { Change, independent }
 import ./index { BatchNumber }
 
 // A SHA-256 hash.
@@ -112,21 +112,80 @@ fn Backlog.settle_next(edit self) -> Bool {
   true
 }
 
+// The change belongs to a batch after `number`, and has been started, made or skipped.
+pub spec fn Backlog.has_gone_ahead(self, change: Change, number: Int) -> Bool {
+  any entry in @open.entries() { entry.key > number and entry.value.has_begun(change) }
+}
+
+pub spec fn Batch.has_begun(self, change: Change) -> Bool {
+  any at in 0..@changes.size { @changes[at] == change and @progress.get(at) != :pending }
+}
+
+// Nothing has gone ahead of this batch where it has work.
+pub spec fn Backlog.is_in_time(self, number: Int, arriving: [Change]) -> Bool {
+  every entry in @open.entries() {
+    entry.key <= number or entry.value.has_kept_clear_of(arriving)
+  }
+}
+
+pub spec fn Batch.has_kept_clear_of(self, arriving: [Change]) -> Bool {
+  every at in 0..@changes.size {
+    @progress.get(at) == :pending or every late in arriving { independent(late, @changes[at]) }
+  }
+}
+
 pub data Overtaken { batch: Int, change: Change }
 
 // Finds a change of a later batch that has gone ahead where an arriving batch has work. There's one
 // only if the index was wrong. A skipped change counts too: a removal that found nothing still
 // mustn't be followed by an older add.
 pub fn Backlog.overtaken_by(self, number: BatchNumber, arriving: [Change]) -> Overtaken? {
-  var touched = Region.new()
-  for change in arriving { touched.add_all(change.branches()) }
+  claim (result is none) == @is_in_time(number, arriving)
 
-  for (later, batch) in @open.iter().greater_than(number).pairs() {
-    for at, change in batch.changes {
-      if batch.progress[at] != :pending and touched.overlaps_any(change.branches()) {
-        return Overtaken { batch: later, change }
-      }
+  // A refusal names a change that really is in the way.
+  claim if result is some(found) {
+    found.batch > number
+      and @open.get(found.batch) is some(batch)
+      and batch.has_begun(found.change)
+      and any late in arriving { not independent(late, found.change) }
+  }
+
+  var touched = Region.new()
+  for at, change in arriving {
+    invariant is_region_of(touched, arriving[..at])
+
+    touched.add_all(change.branches())
+  }
+
+  for later in @open.iter().greater_than(number) {
+    invariant every entry in @open.entries() {
+      entry.key <= number or entry.value.has_kept_clear_of(arriving) or _rest.entries().has(entry)
     }
+
+    if later.value.first_begun_in(touched, proof_only(arriving)) is some(change) {
+      return Overtaken { batch: later.key, change }
+    }
+  }
+
+  none
+}
+
+spec fn is_region_of(region: Region, listed: [Change]) -> Bool {
+  every branch: Branch {
+    region.members.has(branch)
+      == any change in listed { branch == change.path or branch == change.target() }
+  }
+}
+
+fn Batch.first_begun_in(self, touched: Region, arriving: ProofOnly<List<Change>>) -> Change? {
+  proved require is_region_of(touched, arriving)
+  claim (result is none) == @has_kept_clear_of(arriving)
+  claim if result is some(found) {
+    @has_begun(found) and any late in arriving { not independent(late, found) }
+  }
+
+  for at, change in @changes {
+    if @progress[at] != :pending and touched.overlaps_any(change.branches()) { return change }
   }
 
   none

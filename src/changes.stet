@@ -1,7 +1,7 @@
 // The four kinds of change that a batch can hold, and when each of them takes effect.
 import bytes { Bytes }
 import shlex
-import ./branches { Branch }
+import ./branches { Branch, overlap }
 
 // `file` names the article's contents, inside the batch's folder.
 pub type Action = add(file: Branch) | replace(file: Branch) | move(to: Branch) | remove
@@ -22,6 +22,15 @@ pub fn Change.branches(self) -> List<Branch> {
   }
 
   if @action is :move(to) { [@path, to] } else { [@path] }
+}
+
+pub spec fn avoids(change: Change, branch: [Text]) -> Bool {
+  not overlap(change.path, branch) and not overlap(change.target(), branch)
+}
+
+// Neither change can see what the other does.
+pub spec fn independent(a: Change, b: Change) -> Bool {
+  avoids(a, b.path) and avoids(a, b.target())
 }
 
 pub fn Change.file(self) -> read Branch? {

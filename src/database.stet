@@ -123,7 +123,7 @@ pub fn Database.store<E>(
   take batch: Batch,
   copy_article: fn(Branch, io.File) fails E,
 ) {
-  proved require @received.lacks(number)
+  proved require @received.lacks(number) and @received.is_in_time(number, batch.changes)
   claim if succeeds { @received.fingerprint_of(number) == (old batch).fingerprint }
   claim if fails { identical(@received, old @received) }
 

@@ -1,6 +1,7 @@
 // The proof that going ahead is harmless. It's about a model of the tree, and none of it is built.
+import ./backlog { Backlog }
 import ./branches { Branch, is_within, overlap }
-import ./changes { Change, Site }
+import ./changes { Change, Site, avoids, independent }
 import ./schedule { Step, is_schedule }
 
 part proofs/reordering
@@ -133,4 +134,38 @@ pub proof fn nothing_is_revived(
     overtakes_only_independent(steps, work, waits, at, at, removal)
     all_leave_alone(start, done, those(work, waits, at, true), removal.path, path)
   }
+}
+
+// The next two hold whatever the index said. `ahead` has any changes of later batches that have had
+// their turn. A late batch that's taken makes the tree that it would have made before them.
+pub proof fn a_late_batch_fits_in(
+  start: Tree,
+  done: [Change],
+  ahead: [Change],
+  received: Backlog,
+  number: Int,
+  late: [Change],
+) {
+  require every change in ahead { received.has_gone_ahead(change, number) }
+  require received.is_in_time(number, late)
+  claim same_tree(start, done + ahead + late, done + late + ahead)
+
+  many_overtake(start, done, late, ahead)
+}
+
+// And it leaves alone whatever is, or isn't, where a later withdrawal has had its turn.
+pub proof fn a_late_batch_revives_nothing(
+  start: Tree,
+  done: [Change],
+  removal: Change,
+  path: [Text],
+  received: Backlog,
+  number: Int,
+  late: [Change],
+) {
+  require received.has_gone_ahead(removal, number), is_within(path, removal.path)
+  require received.is_in_time(number, late)
+  claim node(start, done + late, path) == node(start, done, path)
+
+  all_leave_alone(start, done, late, removal.path, path)
 }

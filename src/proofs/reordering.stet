@@ -1,12 +1,6 @@
 // The lemmas for src/reordering.stet, from two changes up to a whole schedule.
 part of reordering
 
-spec fn avoids(change: Change, branch: [Text]) -> Bool {
-  not overlap(change.path, branch) and not overlap(change.target(), branch)
-}
-
-spec fn independent(a: Change, b: Change) -> Bool { avoids(a, b.path) and avoids(a, b.target()) }
-
 proof fn leaves_alone(
   start: Tree,
   history: [Change],
