@@ -12,16 +12,22 @@ pub fn parse_number(word: Str) -> BatchNumber? { BatchNumber.of(try word.parse_d
 
 // Each line has a batch's number and then its branches. Several lines for one batch add up.
 pub fn parse(text: Str) -> Index {
+  claim if succeeds { result.is_valid() }
+
   // A line that's still being written would announce too little, so only whole ones count.
   whole_lines = if text.find_last('\n') is some(end) { text[..end] } else { "" }
 
   var announced = Index.new()
   changes.each_line(whole_lines, words => {
+    invariant announced.is_valid()
+
     number = parse_number(words[0]) else fail Mistake.not_a_number
-    edit touched = announced.get_or_insert(number, [])
+    var touched = announced.remove(number) else []
     for word in words[1..] {
       touched.push(branches.parse(word) else fail Mistake.bad_path)
     }
+
+    _ = announced.put(number, touched)
   })
 
   announced

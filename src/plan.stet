@@ -1,10 +1,14 @@
 // Lines up a database's pending changes with its missing batches, to say which changes can be made
 // now and what the others are waiting for. A change that has started is left out, since a run
 // finishes those first, whatever the index says by then.
-import ./backlog { Backlog }
+import sorted
+import ./backlog { Backlog, Batch }
 import ./branches { Branch, Region }
+import ./changes { Change }
 import ./index { Index }
 import ./schedule { Step }
+
+part lining_up
 
 // One missing batch that the index announces, or a run of missing ones that it doesn't.
 pub data Gap { first: Int, last: Int, is_announced: Bool }
@@ -16,48 +20,34 @@ type Origin = gap(Gap) | change(ChangeId)
 
 // `origins` says what each of the steps stands for.
 pub type Plan { steps: List<Step> = [], origins: List<Origin> = [] }
+  claim @steps.size == @origins.size
+  claim every at in 0..@origins.size { @steps[at].is_missing == (@origins[at] is :gap(_)) }
 
-pub fn Plan.new(received: Backlog, announced: Index) -> Plan {
-  var plan = Plan {}, next = received.settled.next()
-  for (number, batch) in received.open.pairs() {
-    plan.add_missing(announced, next, number)
-    for at, change in batch.changes {
-      if batch.progress[at] != :pending { continue }
-      plan.add(:change(ChangeId { batch: number, at }), change.branches())
-    }
-
-    next = number + 1
+  // The steps are in the publisher's order, and none is there twice.
+  claim every later in 0..@origins.size {
+    every earlier in 0..later { precedes(@origins[earlier], @origins[later]) }
   }
 
-  if announced.last() is some(newest) and newest.key >= next {
-    plan.add_missing(announced, next, newest.key + 1)
-  }
-
-  plan
-}
-
-// Adds the missing batches from `from` up to, but not including, `end`.
-fn Plan.add_missing(edit self, announced: Index, from: Int, end: Int) {
-  var next = from
-  for (number, touched) in announced.iter().at_least(from).less_than(end).pairs() {
-    @add_unannounced(next, number)
-    @add(:gap(Gap { first: number, last: number, is_announced: true }), touched)
-    next = number + 1
-  }
-
-  @add_unannounced(next, end)
-}
-
-// A batch that isn't in the index could touch anything.
-fn Plan.add_unannounced(edit self, from: Int, end: Int) {
-  if from < end {
-    @add(:gap(Gap { first: from, last: end - 1, is_announced: false }), [Branch()])
+spec fn first_batch(origin: Origin) -> Int {
+  match origin {
+    :gap(gap) => gap.first
+    :change(id) => id.batch
   }
 }
 
-fn Plan.add(edit self, origin: Origin, take touched: List<Branch>) {
-  @steps.push(Step { branches: touched, is_missing: origin is :gap(_) })
-  @origins.push(origin)
+spec fn last_batch(origin: Origin) -> Int {
+  match origin {
+    :gap(gap) => gap.last
+    :change(id) => id.batch
+  }
+}
+
+spec fn precedes(a: Origin, b: Origin) -> Bool {
+  last_batch(a) < first_batch(b)
+    or (a is :change(first)
+      and b is :change(second)
+      and first.batch == second.batch
+      and first.at < second.at)
 }
 
 // The positions of some changes of one batch. No two of them overlap, so they can reach the disk in

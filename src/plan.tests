@@ -1,5 +1,4 @@
-import ./backlog { Batch, Settled }
-import ./changes
+import ./backlog { Settled }
 
 // Plans for a database that starts at batch 1, and has made none of these batches' changes.
 fn plan_for(index_text: Str, batches: [(Int, Str)]) -> Plan {
