@@ -6,7 +6,7 @@ import ./backlog { Backlog, Batch }
 import ./branches { Branch, Region }
 import ./changes { Change }
 import ./index { Index }
-import ./schedule { Step }
+import ./schedule { Step, clash }
 
 part lining_up
 
@@ -54,11 +54,69 @@ spec fn precedes(a: Origin, b: Origin) -> Bool {
 // any order.
 pub data Round { batch: Int, positions: List<Size> }
 
+pub spec fn Round.has(self, id: ChangeId) -> Bool { id.batch == @batch and @positions.has(id.at) }
+
+spec fn Round.has_step(self, origin: Origin) -> Bool { origin is :change(id) and @has(id) }
+
+// The rounds hold just those of the first `count` steps that don't wait, each once and in order. No
+// two steps of a round clash.
+spec fn Plan.is_split_into(self, rounds: [Round], waits: [Bool], count: Int) -> Bool {
+  (every round in rounds {
+    every position in round.positions {
+      any at in 0..count {
+        not waits[at] and @origins[at] == :change(ChangeId { batch: round.batch, at: position })
+      }
+    }
+  })
+    and (every at in 0..count {
+      waits[at] or any round in rounds { round.has_step(@origins[at]) }
+    })
+    and (every round in rounds {
+      every j in 0..round.positions.size {
+        every i in 0..j { round.positions[i] < round.positions[j] }
+      }
+    })
+    and every s in 0..rounds.size {
+      every r in 0..s { rounds[r].is_before(rounds[s]) }
+    }
+}
+
+spec fn Round.is_before(self, other: Round) -> Bool {
+  @batch < other.batch
+    or (@batch == other.batch and every a in @positions {
+      every b in other.positions { a < b }
+    })
+}
+
+spec fn Plan.keeps_apart(self, round: Round) -> Bool {
+  every b in 0..@steps.size {
+    every a in 0..b {
+      if round.has_step(@origins[a]) and round.has_step(@origins[b]) {
+        not clash(@steps[a], @steps[b])
+      }
+    }
+  }
+}
+
 // Returns the changes that can be made now, in order.
 pub fn Plan.rounds(self) -> List<Round> {
+  claim @is_split_into(result, schedule.waiting(@steps), @steps.size)
+  claim every round in result { @keeps_apart(round) }
+
   var rounds = List<Round>(), touched = Region.new()
-  for at, waits in schedule.waiting(@steps) {
-    if waits { continue }
+  waits = schedule.waiting(@steps)
+  for at in 0..@steps.size {
+    invariant @is_split_into(rounds, waits, at)
+    invariant every round in rounds { round.positions.size > 0 and @keeps_apart(round) }
+    invariant if rounds.last() is some(round) {
+      every done in 0..at {
+        if round.has_step(@origins[done]) {
+          every branch in @steps[done].branches { touched.members.has(branch) }
+        }
+      }
+    }
+
+    if waits[at] { continue }
     :change(id) = @origins[at] else panic("a missing batch always waits")
     if rounds.last()?.batch != id.batch or touched.overlaps_any(@steps[at].branches) {
       rounds.push(Round { batch: id.batch, positions: [] })
