@@ -46,7 +46,7 @@ fn apply(database_path: Path, feed_path: Path) -> u8 {
   took_all = receiving.receive_all(edit db, source)
   announced = read_index(source)
   exit_code: u8 = if took_all and announced is not none { 0 } else { 1 }
-  applying.apply_ready(edit db, Plan(db.received, announced else Index.new()).rounds())
+  applying.apply_ready(edit db, plan.ready_rounds(db.received, announced else Index.new()))
   db.settle()
   exit_code
 }

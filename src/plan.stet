@@ -4,11 +4,11 @@
 import sorted
 import ./backlog { Backlog, Batch }
 import ./branches { Branch, Region }
-import ./changes { Change }
+import ./changes { Change, avoids, independent }
 import ./index { Index }
 import ./schedule { Step, clash }
 
-part lining_up
+part going_ahead, lining_up, proofs/plan
 
 // One missing batch that the index announces, or a run of missing ones that it doesn't.
 pub data Gap { first: Int, last: Int, is_announced: Bool }
@@ -71,17 +71,19 @@ spec fn Plan.is_split_into(self, rounds: [Round], waits: [Bool], count: Int) -> 
     and (every at in 0..count {
       waits[at] or any round in rounds { round.has_step(@origins[at]) }
     })
-    and (every round in rounds {
-      every j in 0..round.positions.size {
-        every i in 0..j { round.positions[i] < round.positions[j] }
-      }
-    })
-    and every s in 0..rounds.size {
-      every r in 0..s { rounds[r].is_before(rounds[s]) }
-    }
+    and is_ascending(rounds)
 }
 
-spec fn Round.is_before(self, other: Round) -> Bool {
+// The rounds' changes are in the publisher's order, so none is listed twice.
+pub spec fn is_ascending(rounds: [Round]) -> Bool {
+  every at in 0..rounds.size {
+    (every j in 0..rounds[at].positions.size {
+      every i in 0..j { rounds[at].positions[i] < rounds[at].positions[j] }
+    }) and every earlier in 0..at { rounds[earlier].is_before(rounds[at]) }
+  }
+}
+
+pub spec fn Round.is_before(self, other: Round) -> Bool {
   @batch < other.batch
     or (@batch == other.batch and every a in @positions {
       every b in other.positions { a < b }
@@ -100,6 +102,7 @@ spec fn Plan.keeps_apart(self, round: Round) -> Bool {
 
 // Returns the changes that can be made now, in order.
 pub fn Plan.rounds(self) -> List<Round> {
+  claim schedule.waiting(@steps) returns _
   claim @is_split_into(result, schedule.waiting(@steps), @steps.size)
   claim every round in result { @keeps_apart(round) }
 
