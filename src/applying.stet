@@ -2,6 +2,7 @@
 //
 // A round is saved as started before the tree is touched, and the next run finishes it before doing
 // anything else. So a change is only ever repeated while nothing has happened on top of it.
+import ./backlog { Backlog }
 import ./database { Database }
 import ./plan { Round }
 import ./tree { Tree }
@@ -21,11 +22,17 @@ pub fn finish_interrupted(edit db: Database) {
 }
 
 pub fn apply_ready(edit db: Database, rounds: [Round]) {
+  proved require every round in rounds { round.is_independent(db.received) }
+
   articles = db.open_tree()
   for batch_rounds in rounds.chunks_by(round => round.batch) {
+    invariant has_same_changes(db.received, old db.received)
+
     number = batch_rounds[0].batch
     var applied = 0, skipped = 0
     for round in batch_rounds {
+      invariant has_same_changes(db.received, old db.received)
+
       count = make_round(edit db, articles, round)
       applied += count
       skipped += round.positions.size - count
@@ -37,14 +44,39 @@ pub fn apply_ready(edit db: Database, rounds: [Round]) {
   }
 }
 
+spec fn has_same_changes(a: Backlog, b: Backlog) -> Bool {
+  every number: Int, at: Size { a.change_at(number, at) == b.change_at(number, at) }
+}
+
 // Returns how many of the changes took effect. Its save also records that the round before is done.
 fn make_round(edit db: Database, articles: Tree, round: Round) -> Int {
+  proved require round.is_independent(db.received)
+  claim has_same_changes(db.received, old db.received)
+
   // The tree is never touched until the round has been saved.
   claim before Tree.carry_out(_, _, _) { Database.save_progress returned _ }
 
+  // What was saved has each of those changes as started, so the next run would finish it.
+  claim before finish(_, _, begun) {
+    last Database.save_progress(saved, number) returned _
+      and number == begun.batch
+      and every at in begun.positions { saved.received.progress_at(number, at) == :started }
+  }
+
+  // No two of them overlap, which is why they can be repeated after a crash.
+  claim before Tree.carry_out(_, jobs, _) { tree.are_independent(jobs) }
+
   slots = db.open_slots(round.batch)
   var started = List<Size>()
-  for at in round.positions {
+  for turn, at in round.positions {
+    invariant has_same_changes(db.received, old db.received)
+    invariant every earlier in started {
+      round.positions[..turn].has(earlier)
+        and db.received.progress_at(round.batch, earlier) == :started
+    }
+
+    invariant Round { batch: round.batch, positions: started }.is_independent(old db.received)
+
     job = db.job(round.batch, at)
     if articles.obstacle(job.change) is some(obstacle) {
       Console.print("batch {round.batch}: skipped {job.change}: {obstacle.message}")
@@ -68,6 +100,8 @@ fn make_round(edit db: Database, articles: Tree, round: Round) -> Int {
 }
 
 fn finish(edit db: Database, articles: Tree, round: Round) {
+  claim has_same_changes(db.received, old db.received)
+
   jobs = round.positions.map(at => db.job(round.batch, at))
   slots = db.open_slots(round.batch)
   articles.carry_out(jobs, slots)

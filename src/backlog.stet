@@ -59,6 +59,14 @@ pub spec fn Backlog.lacks(self, number: Int) -> Bool {
   number >= @settled.first + @settled.fingerprints.size and not @open.has(number)
 }
 
+pub spec fn Backlog.change_at(self, number: Int, at: Int) -> Change? {
+  (try @open.get(number)).changes.get(at)
+}
+
+pub spec fn Backlog.progress_at(self, number: Int, at: Int) -> Progress? {
+  (try @open.get(number)).progress.get(at)
+}
+
 pub fn Backlog.batch(self, number: Int) -> read Batch {
   @open.get(number) else panic("only open batches are looked up")
 }
@@ -80,7 +88,18 @@ pub fn Backlog.add(edit self, number: BatchNumber, take batch: Batch) {
 }
 
 pub fn Backlog.mark(edit self, number: Int, at: Size, progress: Progress) {
+  // A change that has begun is never pending again, so it can't get a second turn.
+  proved require progress != :pending
   claim every other: Int { @lacks(other) == (old self).lacks(other) }
+  claim every other: Int, position: Size {
+    @change_at(other, position) == (old self).change_at(other, position)
+      and @progress_at(other, position)
+        == if other == number and position == at {
+          progress
+        } else {
+          (old self).progress_at(other, position)
+        }
+  }
 
   edit batch = @open.get(number) else panic("only open batches are marked")
   batch.progress[at] = progress

@@ -156,6 +156,8 @@ pub fn Database.open_tree(self) -> Tree { Tree(@top.subfolder(tree_name)) }
 
 // This lasts only once `save_progress` has been called.
 pub fn Database.mark(edit self, number: Int, at: Size, progress: Progress) {
+  proved require progress != :pending
+
   @received.mark(number, at, progress)
 }
 

@@ -30,6 +30,17 @@ pub spec fn is_in_doubt(received: Backlog, announced: Index, id: ChangeId) -> Bo
   }
 }
 
+// No two of the round's changes overlap.
+pub spec fn Round.is_independent(self, received: Backlog) -> Bool {
+  every j in 0..@positions.size {
+    every i in 0..j {
+      received.change_at(@batch, @positions[i]) is some(first)
+        and received.change_at(@batch, @positions[j]) is some(second)
+        and independent(first, second)
+    }
+  }
+}
+
 // Returns the changes that can be made now, in rounds.
 pub fn ready_rounds(received: Backlog, announced: Index) -> List<Round> {
   proved require announced.is_valid()
@@ -54,6 +65,8 @@ pub fn ready_rounds(received: Backlog, announced: Index) -> List<Round> {
       }
     }
   }
+
+  claim every round in result { round.is_independent(received) }
 
   // A change is only held for a missing batch that could affect it, or behind another that's held.
   claim every id: ChangeId {
@@ -89,6 +102,10 @@ pub fn ready_rounds(received: Backlog, announced: Index) -> List<Round> {
     }
   } by {
     holds_for_a_reason(plan, received, announced, waits, rounds, id)
+  }
+
+  prove every round in rounds { round.is_independent(received) } by {
+    keeps_round_independent(plan, received, announced, waits, rounds, round)
   }
 
   rounds

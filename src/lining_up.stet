@@ -3,8 +3,11 @@ part of plan
 
 // Returns the change, if it has been received and hasn't had its turn.
 pub spec fn pending(received: Backlog, id: ChangeId) -> Change? {
-  batch = try received.open.get(id.batch)
-  if batch.progress.get(id.at) == :pending { batch.changes.get(id.at) } else { none }
+  if received.progress_at(id.batch, id.at) == :pending {
+    received.change_at(id.batch, id.at)
+  } else {
+    none
+  }
 }
 
 spec fn is_step_of(step: Step, change: Change) -> Bool {
@@ -171,7 +174,14 @@ fn Draft.add_gap(edit self, gap: Gap, take touched: List<Branch>) {
   )
   claim @next == gap.last + 1
 
+  prove every id: ChangeId {
+    if gap.first <= id.batch <= gap.last {
+      @received.lacks(id.batch) and pending(@received, id) is none
+    }
+  }
+
   @plan.add(:gap(gap), touched)
+  prove every origin in old @plan.origins { @plan.origins.has(origin) }
   @next = gap.last + 1
 }
 

@@ -39,6 +39,9 @@ fn read_index(source: Feed) -> Index? {
 }
 
 fn apply(database_path: Path, feed_path: Path) -> u8 {
+  // A plan leaves out the changes that have started, so those have to be finished first.
+  claim before plan.ready_rounds(_, _) { applying.finish_interrupted returned _ }
+
   source = Feed.open(feed_path)
   var db = Database.open(database_path)
   applying.finish_interrupted(edit db)

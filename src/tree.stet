@@ -36,6 +36,12 @@ fn Tree.site(self, branch: Branch) -> Site {
 // and where whatever is removed goes.
 pub data Job { change: Change, slot: Text }
 
+pub spec fn are_independent(jobs: [Job]) -> Bool {
+  every j in 0..jobs.size {
+    every i in 0..j { changes.independent(jobs[i].change, jobs[j].change) }
+  }
+}
+
 // Makes the changes, durably. None may have an obstacle, and no two may overlap. Each is a single
 // rename, so a reader never sees half of one, and calling this again after a crash is safe.
 pub fn Tree.carry_out(self, jobs: [Job], slots: io.Folder) {

@@ -125,3 +125,31 @@ proof fn holds_for_a_reason(
     }
   }
 }
+
+proof fn keeps_round_independent(
+  plan: Plan,
+  received: Backlog,
+  announced: Index,
+  waits: [Bool],
+  rounds: [Round],
+  round: Round,
+) {
+  require plan.yields(received, announced, waits, rounds), rounds.has(round)
+  claim round.is_independent(received)
+
+  prove every j in 0..round.positions.size, i in 0..j {
+    received.change_at(round.batch, round.positions[i]) is some(first)
+      and received.change_at(round.batch, round.positions[j]) is some(second)
+      and independent(first, second)
+  } by {
+    earlier = ChangeId { batch: round.batch, at: round.positions[i] }
+    later = ChangeId { batch: round.batch, at: round.positions[j] }
+    a = plan.step_of(earlier)
+    b = plan.step_of(later)
+    prove 0 <= a < b < plan.steps.size
+    prove not clash(plan.steps[a], plan.steps[b])
+    if pending(received, earlier) is some(first) and pending(received, later) is some(second) {
+      clash_is_dependence(plan.steps[a], plan.steps[b], first, second)
+    }
+  }
+}
