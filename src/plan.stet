@@ -138,22 +138,34 @@ pub data Blockage { gap: Gap, blocked: List<ChangeId> }
 
 // Passes on each gap in order. A change may be blocked by several.
 pub fn Plan.each_blockage(self, handle: fn(Blockage)) {
-  var held = List<(ChangeId, Step)>(), gaps = List<(Gap, Step, Size)>()
-  for at, waits in schedule.waiting(@steps) {
-    match @origins[at] {
-      :change(id) => if waits { held.push((id, @steps[at])) }
-      :gap(gap) => gaps.push((gap, @steps[at], held.size))
-    }
-  }
-
-  for (gap, step, held_before) in gaps {
-    later = held[held_before..]
-    waits = schedule.waiting([step] + later.map(change => change.1))
-    var blocked = List<ChangeId>()
-    for at, (id, _) in later {
-      if waits[at + 1] { blocked.push(id) }
+  waits = schedule.waiting(@steps)
+  var held = List<Size>()
+  for at, step in @steps {
+    invariant schedule.is_increasing(held)
+    invariant every other: Size {
+      held.has(other) == (other < at and waits[other] and not @steps[other].is_missing)
     }
 
-    handle(Blockage { gap, blocked })
+    if waits[at] and not step.is_missing { held.push(at) }
   }
+
+  for at, origin in @origins {
+    :gap(gap) = origin else continue
+    later = held.filter(other => other > at)
+    prove every other in 0..@steps.size {
+      if schedule.blocks(@steps, at, other) { later.has(other) }
+    } by {
+      schedule.waits_when_blocked(@steps, waits, other)
+    }
+
+    handle(Blockage {
+      gap,
+      blocked: schedule.blocked_by(@steps, at, later).map(other => @change_at(other)),
+    })
+  }
+}
+
+fn Plan.change_at(self, at: Size) -> ChangeId {
+  :change(id) = @origins[at] else panic("only changes are blocked")
+  id
 }

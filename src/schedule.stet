@@ -48,3 +48,75 @@ pub fn waiting(steps: [Step]) -> List<Bool> {
 
   waits
 }
+
+// The change at `at` would wait for the missing step at `gap`, even if no other were missing.
+pub spec fn blocks(steps: [Step], gap: Int, at: Int) -> Bool {
+  decreases max(at, 0)
+
+  0 <= gap < at < steps.size
+    and not steps[at].is_missing
+    and (clash(steps[gap], steps[at]) or any earlier in gap + 1..at {
+      blocks(steps, gap, earlier) and clash(steps[earlier], steps[at])
+    })
+}
+
+// A change waits exactly when some missing step blocks it.
+pub proof fn waits_when_blocked(steps: [Step], waits: [Bool], at: Int) {
+  require is_schedule(steps, waits), 0 <= at < steps.size, not steps[at].is_missing
+  decreases at
+  claim waits[at] == any gap in 0..at { steps[gap].is_missing and blocks(steps, gap, at) }
+
+  prove every earlier in 0..at {
+    if not steps[earlier].is_missing {
+      waits[earlier]
+        == any gap in 0..earlier { steps[gap].is_missing and blocks(steps, gap, earlier) }
+    }
+  } by {
+    waits_when_blocked(steps, waits, earlier)
+  }
+}
+
+pub spec fn is_increasing(positions: [Size]) -> Bool {
+  every j in 0..positions.size {
+    every i in 0..j { positions[i] < positions[j] }
+  }
+}
+
+// Returns the positions of the changes that one gap blocks. To save time it only looks at the
+// `suspects`, which have to include them all.
+pub fn blocked_by(steps: [Step], gap: Size, suspects: [Size]) -> List<Size> {
+  proved require gap < steps.size and is_increasing(suspects)
+  proved require every at in suspects { gap < at < steps.size and not steps[at].is_missing }
+  proved require every at in 0..steps.size {
+    if blocks(steps, gap, at) { suspects.has(at) }
+  }
+
+  claim every at: Size { result.has(at) == blocks(steps, gap, at) }
+  claim is_increasing(result)
+
+  var blocked = List<Size>(), unsettled = Region.new()
+  unsettled.add_all(steps[gap].branches)
+  for turn, at in suspects {
+    invariant is_increasing(blocked)
+    invariant every other: Size {
+      blocked.has(other) == (suspects[..turn].has(other) and blocks(steps, gap, other))
+    }
+
+    invariant every branch: Branch {
+      unsettled.members.has(branch)
+        == (steps[gap].branches.has(branch)
+          or any other in blocked { steps[other].branches.has(branch) })
+    }
+
+    prove every other in gap + 1..at { blocks(steps, gap, other) == blocked.has(other) }
+    prove every other in blocked { gap < other < at }
+    is_blocked = unsettled.overlaps_any(steps[at].branches)
+    prove is_blocked == blocks(steps, gap, at)
+    if is_blocked {
+      unsettled.add_all(steps[at].branches)
+      blocked.push(at)
+    }
+  }
+
+  blocked
+}
