@@ -136,6 +136,46 @@ pub proof fn nothing_is_revived(
   }
 }
 
+// The changes at these positions, in the order that they had their turns.
+pub spec fn by_turn(published: [Change], turns: [Int]) -> [Change] {
+  turn = turns.last() else return []
+  earlier = by_turn(published, turns[..turns.size - 1])
+  if published.get(turn) is some(change) { earlier + [change] } else { earlier }
+}
+
+// The same changes in the publisher's order, up to position `count`.
+pub spec fn as_published(published: [Change], turns: [Int], count: Int) -> [Change] {
+  if not (0 < count <= published.size) { return [] }
+  earlier = as_published(published, turns, count - 1)
+  if turns.has(count - 1) { earlier + [published[count - 1]] } else { earlier }
+}
+
+// No change has two turns, or has its turn before an older one that it overlaps.
+pub spec fn respects_order(published: [Change], turns: [Int]) -> Bool {
+  (every turn in turns { 0 <= turn < published.size }) and every j in 0..turns.size {
+    every i in 0..j {
+      turns[i] < turns[j]
+        or (turns[i] > turns[j] and independent(published[turns[i]], published[turns[j]]))
+    }
+  }
+}
+
+// This covers a whole history, over any number of runs and whatever the index said. At each point,
+// the tree is what the changes so far make in order. Once all have had a turn, it's the in-order
+// tree.
+pub proof fn any_such_history_makes_the_same_tree(start: Tree, published: [Change], turns: [Int]) {
+  require respects_order(published, turns)
+  claim same_tree(start, by_turn(published, turns), as_published(published, turns, published.size))
+  claim if every at in 0..published.size { turns.has(at) } {
+    same_tree(start, by_turn(published, turns), published)
+  }
+
+  turns_keep_tree(start, published, turns)
+  if every at in 0..published.size { turns.has(at) } {
+    all_as_published(published, turns, published.size)
+  }
+}
+
 // The next two hold whatever the index said. `ahead` has any changes of later batches that have had
 // their turn. A late batch that's taken makes the tree that it would have made before them.
 pub proof fn a_late_batch_fits_in(

@@ -170,3 +170,70 @@ proof fn all_leave_alone(
     all_leave_alone(start, history, rest, branch, path)
   }
 }
+
+// Each turn in a history moves back to its place among the earlier ones.
+proof fn turns_keep_tree(start: Tree, published: [Change], turns: [Int]) {
+  require respects_order(published, turns)
+  claim same_tree(start, by_turn(published, turns), as_published(published, turns, published.size))
+
+  if turns.last() is some(turn) {
+    rest = turns[..turns.size - 1]
+    prove turns == rest + [turn]
+    turns_keep_tree(start, published, rest)
+    same_tree_after(
+      start,
+      by_turn(published, rest),
+      as_published(published, rest, published.size),
+      [published[turn]],
+    )
+    takes_its_place(start, published, rest, turn, published.size)
+  } else {
+    none_as_published(published, turns, published.size)
+  }
+}
+
+proof fn takes_its_place(start: Tree, published: [Change], turns: [Int], turn: Int, count: Int) {
+  require 0 <= turn < count <= published.size, not turns.has(turn)
+  require every other in turn + 1..count {
+    if turns.has(other) { independent(published[other], published[turn]) }
+  }
+
+  decreases count
+  claim same_tree(
+    start,
+    as_published(published, turns, count) + [published[turn]],
+    as_published(published, turns + [turn], count),
+  )
+
+  at = count - 1
+  if at == turn {
+    same_below(published, turns, turn, at)
+  } else {
+    takes_its_place(start, published, turns, turn, at)
+    if turns.has(at) {
+      before = as_published(published, turns, at)
+      one_overtakes(start, before, [published[at]], published[turn])
+      same_tree_after(
+        start,
+        before + [published[turn]],
+        as_published(published, turns + [turn], at),
+        [published[at]],
+      )
+    }
+  }
+}
+
+proof fn same_below(published: [Change], turns: [Int], turn: Int, count: Int) {
+  require count <= turn
+  claim as_published(published, turns + [turn], count) == as_published(published, turns, count)
+}
+
+proof fn none_as_published(published: [Change], turns: [Int], count: Int) {
+  require turns.size == 0
+  claim as_published(published, turns, count).size == 0
+}
+
+proof fn all_as_published(published: [Change], turns: [Int], count: Int) {
+  require 0 <= count <= published.size, every at in 0..count { turns.has(at) }
+  claim as_published(published, turns, count) == published[..count]
+}
