@@ -8,14 +8,17 @@ pub type Branch = List<Text>
 
 const max_name_bytes = 255  // Linux allows no more.
 
+// Each name leads one level down, so the branch can't leave the folder that it starts in.
+pub spec fn leads_down(branch: [Text]) -> Bool {
+  every name in branch {
+    name != "" and name != "." and name != ".." and not name.has('/')
+  }
+}
+
 // Reads a path such as a/b, which may end with a slash, or a dot for the whole tree. Each branch
 // has only one list of names, so branches can be compared without asking the disk.
 pub fn parse(path: Str) -> Branch? {
-  claim if result is some(branch) {
-    every name in branch {
-      name != "" and name != "." and name != ".." and not name.has('/')
-    }
-  }
+  claim if result is some(branch) { leads_down(branch) }
 
   var branch = Branch()
   if path == "." { return branch }

@@ -1,7 +1,7 @@
 // The four kinds of change that a batch can hold, and when each of them takes effect.
 import bytes { Bytes }
 import shlex
-import ./branches { Branch, overlap }
+import ./branches { Branch, leads_down, overlap }
 
 // `file` names the article's contents, inside the batch's folder.
 pub type Action = add(file: Branch) | replace(file: Branch) | move(to: Branch) | remove
@@ -109,10 +109,30 @@ pub fn each_line(text: Str, handle: fn([Text]) fails Mistake) {
   }
 }
 
+spec fn is_below_top(branch: [Text]) -> Bool { branch.size > 0 and leads_down(branch) }
+
+// The change stays inside the tree and its batch's folder, and doesn't move anything into itself.
+pub spec fn Change.is_well_formed(self) -> Bool {
+  is_below_top(@path) and match @action {
+    :add(file) | :replace(file) => is_below_top(file)
+    :move(to) => is_below_top(to) and not overlap(@path, to)
+    :remove => true
+  }
+}
+
 // Reads a batch's list of changes.
 pub fn parse(text: Str) -> List<Change> {
+  claim if succeeds {
+    every change in result { change.is_well_formed() }
+  }
+
   var changes = List<Change>()
-  each_line(text, words => changes.push(parse_change(words)))
+  each_line(text, words => {
+    invariant every change in changes { change.is_well_formed() }
+
+    changes.push(parse_change(words))
+  })
+
   changes
 }
 

@@ -124,8 +124,12 @@ pub fn Database.store<E>(
   copy_article: fn(Branch, io.File) fails E,
 ) {
   proved require @received.lacks(number) and @received.is_in_time(number, batch.changes)
+  proved require every change in batch.changes { change.is_well_formed() }
   claim if succeeds { @received.fingerprint_of(number) == (old batch).fingerprint }
   claim if fails { identical(@received, old @received) }
+
+  // The rename is what makes the batch count as received, so all of it is on the disk by then.
+  claim before io.Folder.rename(_, _, _, _, _) { io.Folder.sync_tree returned _ }
 
   @top.make_folders(incoming_path, durable: false)
   incoming = @top.subfolder(incoming_path)

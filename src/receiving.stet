@@ -50,6 +50,9 @@ fn receive(edit db: Database, source: Feed, number: BatchNumber, name: Str) {
   // One that's refused adds no change for this run to make.
   claim if fails { identical(db.received, (old db).received) }
 
+  // A batch isn't taken if any file that it needs can't be read, or doesn't match its checksum.
+  claim if succeeds { feed.Delivery.read_file never failed }
+
   // A batch that the database already knows is never stored again.
   claim if (old db).received.fingerprint_of(number) is not none {
     Database.store never called and identical(db.received, (old db).received)

@@ -51,6 +51,24 @@ printf '%s\n' 'add link/2 new' 'remove link/1' 'move link/1 stolen' 'remove link
 "$PROGRAM" apply db feed | grep -x 'batch 2: 1 applied, 3 skipped, 0 held'
 test "$(ls outside)" = 1
 
+echo "A baseline's dangling links and pipes count as articles, and a pipe in the feed stalls nothing."
+mkdir -p odd/feed odd/db/tree
+(
+  cd odd
+  for name in removed moved replaced; do ln -s nowhere "db/tree/$name"; done
+  mkfifo db/tree/pipe
+  "$PROGRAM" init db
+  printf '%s\n' 'remove removed' 'move moved there' 'replace replaced new' 'add pipe/1 new' | publish 1
+  echo 'add never new' | publish 2
+  rm feed/2/new
+  mkfifo feed/2/new
+  code=0
+  timeout 60 "$PROGRAM" apply db feed || code=$?
+  test $code = 1
+  test "$(echo db/tree/*)" = 'db/tree/pipe db/tree/replaced db/tree/there'
+  test "$(cat db/tree/replaced)" = 'from 1'
+)
+
 echo "A path may be longer than the system's limit for one call."
 deep=$(for _ in $(seq 40); do printf '%0200d/' 0; done)
 printf '%s\n' "add deep/${deep}1 new" "move deep/${deep}1 shallow" "remove deep" | publish 3
