@@ -1,8 +1,8 @@
 // These tests run the real main on a simulated machine.
 import random
 import server/scenarios {
-  CommandResult, check_all_or_nothing, check_concurrent, power_loss, main_host, remove_file,
-  run_command, start_command, becomes_true, write_file,
+  CommandResult, check_all_or_nothing, check_concurrent, power_loss, main_host, read_file,
+  remove_file, run_command, start_command, becomes_true, write_file,
 }
 import ./history { History, Outcome }
 import ./model
@@ -99,6 +99,25 @@ test "a damaged batch changes nothing, and is taken once it's whole" with scenar
 
     write_file("feed/2/second", "second")
     expect run_apply() == CommandResult { stdout: "batch 2: received\n" }
+  })
+}
+
+// NOTES.md has an open question about the complaint.
+test "checksums that lacked only a file that no change names don't make a batch count twice"
+    with scenarios {
+  with_database("", () => {
+    deliver(1, "add a/1 first\nmove a b")
+    expect run_apply().exit_code == 0
+
+    before = database_files()
+    sums = read_file("feed/1/SHA256SUMS") else panic("it was delivered")
+    write_file("feed/1/SHA256SUMS", sums + publisher.sum_line("readme", "hello"))
+    expect run_apply() == CommandResult {
+      exit_code: 1,
+      stderr: "backfill: batch 1 wasn't taken: another batch was already received under this number\n",
+    }
+
+    expect database_files() == before and articles() == "b/1=first"
   })
 }
 
