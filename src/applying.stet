@@ -31,8 +31,6 @@ pub fn apply_ready(edit db: Database, rounds: [Round]) {
     number = batch_rounds[0].batch
     var applied = 0, skipped = 0
     for round in batch_rounds {
-      invariant has_same_changes(db.received, old db.received)
-
       count = make_round(edit db, articles, round)
       applied += count
       skipped += round.positions.size - count

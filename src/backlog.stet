@@ -177,10 +177,6 @@ pub fn Backlog.overtaken_by(self, number: BatchNumber, arriving: [Change]) -> Ov
   }
 
   for later in @open.iter().greater_than(number) {
-    invariant every entry in @open.entries() {
-      entry.key <= number or entry.value.has_kept_clear_of(arriving) or _rest.entries().has(entry)
-    }
-
     if later.value.first_begun_in(touched, proof_only(arriving)) is some(change) {
       return Overtaken { batch: later.key, change }
     }

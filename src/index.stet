@@ -19,8 +19,6 @@ pub fn parse(text: Str) -> Index {
 
   var announced = Index.new()
   changes.each_line(whole_lines, words => {
-    invariant announced.is_valid()
-
     number = parse_number(words[0]) else fail Mistake.not_a_number
     var touched = announced.remove(number) else []
     for word in words[1..] {

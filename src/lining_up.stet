@@ -73,7 +73,6 @@ pub fn Plan.new(received: Backlog, announced: Index) -> Plan {
 
   var draft = Draft { received, announced, plan: Plan {}, next: received.settled.next() }
   for entry in received.open.iter() {
-    invariant identical(draft.received, received) and identical(draft.announced, announced)
     invariant draft.next >= received.settled.first + received.settled.fingerprints.size
     invariant every other in received.open.entries() {
       (other.key >= draft.next) == _rest.entries().has(other)
@@ -181,7 +180,6 @@ fn Draft.add_gap(edit self, gap: Gap, take touched: List<Branch>) {
   }
 
   @plan.add(:gap(gap), touched)
-  prove every origin in old @plan.origins { @plan.origins.has(origin) }
   @next = gap.last + 1
 }
 

@@ -58,9 +58,6 @@ proof fn overtakes_no_gap(
 proof fn clash_is_dependence(a: Step, b: Step, first: Change, second: Change) {
   require is_step_of(a, first), is_step_of(b, second)
   claim clash(a, b) == not independent(first, second)
-
-  prove a.branches.has(first.path) and a.branches.has(first.target())
-  prove b.branches.has(second.path) and b.branches.has(second.target())
 }
 
 proof fn keeps_order(

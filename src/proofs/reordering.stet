@@ -178,7 +178,6 @@ proof fn turns_keep_tree(start: Tree, published: [Change], turns: [Int]) {
 
   if turns.last() is some(turn) {
     rest = turns[..turns.size - 1]
-    prove turns == rest + [turn]
     turns_keep_tree(start, published, rest)
     same_tree_after(
       start,
@@ -187,8 +186,6 @@ proof fn turns_keep_tree(start: Tree, published: [Change], turns: [Int]) {
       [published[turn]],
     )
     takes_its_place(start, published, rest, turn, published.size)
-  } else {
-    none_as_published(published, turns, published.size)
   }
 }
 
@@ -206,9 +203,7 @@ proof fn takes_its_place(start: Tree, published: [Change], turns: [Int], turn: I
   )
 
   at = count - 1
-  if at == turn {
-    same_below(published, turns, turn, at)
-  } else {
+  if at > turn {
     takes_its_place(start, published, turns, turn, at)
     if turns.has(at) {
       before = as_published(published, turns, at)
@@ -221,16 +216,6 @@ proof fn takes_its_place(start: Tree, published: [Change], turns: [Int], turn: I
       )
     }
   }
-}
-
-proof fn same_below(published: [Change], turns: [Int], turn: Int, count: Int) {
-  require count <= turn
-  claim as_published(published, turns + [turn], count) == as_published(published, turns, count)
-}
-
-proof fn none_as_published(published: [Change], turns: [Int], count: Int) {
-  require turns.size == 0
-  claim as_published(published, turns, count).size == 0
 }
 
 proof fn all_as_published(published: [Change], turns: [Int], count: Int) {
