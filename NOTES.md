@@ -36,7 +36,8 @@
 - Different contents under a number that was already received are refused, and the first ones stay.
 - A batch with any bad line is refused whole. A move's two paths can't contain each other, and no
   change can name the whole tree.
-- A name has at most 255 bytes and no ASCII control characters. Names are compared byte for byte.
+- A name has at most 255 bytes and no ASCII control characters. Names are compared byte for byte,
+  however they were quoted.
 - Missing folders above an add or a move are made, and a folder stays when it becomes empty.
 - A later batch's `add` may bring a withdrawn article back. A `replace` never does.
 - Links below the top of the feed or the tree are never followed. One in the tree counts as an article.

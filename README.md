@@ -85,24 +85,46 @@ tree. Keep the database on one file system, which tells upper case from lower. `
 so for a feed that another machine writes over NFS, run `apply` on a timer.
 
 ## What's proved
-- Given the list of unfinished changes and missing batches, a change is held exactly when it's at,
-  above or below an earlier one that's missing or held. With nothing missing, nothing is held.
-- In a model of the tree, making the other changes first gives the same tree as making all of them
-  in order, whatever the missing batches hold within the branches that were announced.
-- In that model, the older changes that a removal overtook never put anything back where it removed.
-- A batch whose number is found among those received isn't stored again.
-- A path in a batch never has an empty, `.` or `..` name in it.
+Two changes overlap if a path of one is at, above or below a path of the other.
+
+**Which changes a run chooses,** given the batches that it has loaded and the index as it was read:
+- None goes ahead of a missing batch that has announced work where it overlaps, or that isn't in the
+  index. None goes ahead of an older waiting change that it overlaps.
+- A change is held only for one of those reasons, and none that has had its turn is chosen again.
+- Changes that are made together never overlap, and are recorded as started before the tree is touched.
+- The list of changes that's worked out for a missing batch has exactly those that it would hold by
+  itself, and every held change is on some such list.
+
+**Which batches it takes:**
+- A batch is never stored if a later change has gone ahead where it has work, whatever the index
+  said. The search for such a change finds one exactly when there is one.
+- Within a run, a batch that was received stays known by the same fingerprint, even once all its
+  changes are made and dropped, and is never stored again. No unfinished change is dropped.
+- No path in a stored batch names the whole tree or has an empty, `.` or `..` name in it, and no move
+  goes into itself. A batch isn't taken if reading or checking one of its articles failed.
+
+**In a model of the tree,** from any baseline:
+- If overlapping changes have their turns in the publisher's order, the tree is always what the
+  changes so far would make in order. Once all have had a turn, it's the in-order tree.
+- Going ahead of missing batches that keep to the index makes that same tree, and so does taking a
+  late batch that hasn't been overtaken.
+- In both cases, the older changes never put anything back where a withdrawal went ahead.
 
 ## What's only tested
-- Building that list, finding the numbers that were received, and that the disk does what the model
-  says. Random batches arrive in random orders, and after each the tree is compared with a plain
-  in-order version's.
-- Kills, power cuts and disk failures at each file operation, and two runs at once, on a simulated
-  machine. test/large.py also kills the real program.
-- The formats, the status report and the watcher.
+Each proof about the program covers one run, and stops at the calls that read or write files.
+- That the runs add up to a history in which overlapping changes are in order, and that the disk does
+  what the model says. Drawn feeds start from a baseline, their index comes late, changes and lies,
+  and their batches come in groups, twice or damaged. After each run the tree and the refusals are
+  compared with a plain version's.
+- That a run loads what the last one saved, and finishes an interrupted round without making a change
+  twice. Kills, power cuts and disk failures are simulated at the file operations of fixed batches,
+  and at a sample of those of drawn ones. test/large.py also kills the real program.
+- That the status prints those lists, with a heading for each gap. Its whole text is compared with a
+  plain version's on drawn feeds.
+- On fixed cases alone: the formats, that links aren't followed, two runs at once and the watcher.
 
-Checksums are checked at run time, and so is whether the index told the truth where it mattered: a
-batch is refused if a later change has already gone ahead where it has work.
+Checksums are checked at run time. So is whether the index told the truth where it mattered, by the
+search above, since nothing can be proved about what a publisher sends.
 
 On a four-core virtual machine, catching up on a million changes in 500 batches took 53 seconds and
 480 MB. A large article is copied in pieces, but unfinished changes are all kept in memory.

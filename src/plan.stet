@@ -58,8 +58,7 @@ pub spec fn Round.has(self, id: ChangeId) -> Bool { id.batch == @batch and @posi
 
 spec fn Round.has_step(self, origin: Origin) -> Bool { origin is :change(id) and @has(id) }
 
-// The rounds hold just those of the first `count` steps that don't wait, each once and in order. No
-// two steps of a round clash.
+// The rounds hold just those of the first `count` steps that don't wait, each once and in order.
 spec fn Plan.is_split_into(self, rounds: [Round], waits: [Bool], count: Int) -> Bool {
   (every round in rounds {
     every position in round.positions {
