@@ -215,6 +215,23 @@ test "with a bad index, batches are still applied up to the first gap" with scen
   })
 }
 
+test "an index that's read halfway through a batch's lines doesn't cost that batch" with scenarios {
+  with_database("1 a\n1 b", () => {
+    deliver(2, "replace b/1 corrected")
+    early = run_apply()
+
+    write_file("feed/index", "1 a\n1 b\n2 b\n")
+    deliver(1, "add a/1 first\nadd b/1 draft")
+    expect run_apply().stderr == ""
+    expect articles() == "a/1=first b/1=corrected"
+    expect early == CommandResult {
+      exit_code: 1,
+      stdout: "batch 2: received\n",
+      stderr: "backfill: the index is ignored: index, line 2: a line break is missing, so more may be on its way\n",
+    }
+  })
+}
+
 test "a database can start from a baseline, and ignores the batches that made it" with scenarios {
   scenarios.run(main, autostart: false, files: [("db/tree/a/1", "base")], () => {
     expect run_command("init db --first 1275") == CommandResult {}
