@@ -17,6 +17,38 @@ test "an unfinished line announces nothing" {
   expect parse(each("", "1 a")).is_empty()
 }
 
+type Line { number: Int where 0 <= it <= 3, journals: List<Journal> }
+type Journal = bmj | cell | lancet
+
+fn Line.text(self) -> Text {
+  "{@number * 7} {@journals.map(journal => journal.name).join(" ")}\n"
+}
+
+// An index that's cut where a line ends, or before any batch's second line has shown its number,
+// looks just like one that has nothing more for those batches. NOTES.md asks the owner about that.
+test "an index that shows that it's cut short never announces less for a batch than it will" (
+  lines: List<Line>,
+) {
+  text = lines.map(line => line.text()).join("")
+  whole = parse(text)
+  for size in 1..text.size {
+    if text[size - 1] == '\n' { continue }
+    numbers = text[..size].lines().map(line => line.cut(' ').0)
+    cut_short = parse(text[..size]) catch _ {
+      expect Set.of(numbers).size < numbers.size
+      continue
+    }
+
+    if Set.of(numbers).size < numbers.size {
+      for number in cut_short.keys() {
+        expect branches_of(cut_short, number) == branches_of(whole, number)
+      }
+    } else {
+      expect cut_short.size == numbers.size - 1
+    }
+  }
+}
+
 test "a mistake is reported with its line" {
   word = each("x", "-1", "9223372036854775807", "99999999999999999999")
   expect parse("1 a\n{word} a\n") fails BadLine { number: 2, mistake: :not_a_number }
