@@ -9,6 +9,11 @@
   change has gone ahead there, it's taken as usual. Otherwise the in-order tree could only be had by
   undoing what readers have seen, which could revive a withdrawn article. So the whole batch is
   refused, and stays missing until the publisher sends one without that change.
+- **May a batch have several lines in the index?** We kept yes. But if such an index is read while it's
+  being written, and ends just where a line does, or before any batch's second line, nothing shows that
+  more is coming. Changes may then go ahead too soon, and an honest late batch is refused as above.
+  Writing the index under another name and renaming it avoids that. Answering no, or asking for a last
+  line that marks the end, would rule it out, but refuse indexes that work today.
 - **Should a withdrawal wait for a missing batch?** We decided yes, where that batch has announced
   work at the same place, since it may move the article away or put another at its path. So an article
   stays in the tree until then, and one that the late batch adds is there for a moment before the
@@ -42,7 +47,8 @@
 - A later batch's `add` may bring a withdrawn article back. A `replace` never does.
 - Links below the top of the feed or the tree are never followed. One in the tree counts as an article.
 - In the index, `.` is the whole tree, a number alone touches nothing, and several lines for one batch
-  add up. A last line with no line break doesn't count yet.
+  add up. A last line with no line break doesn't count yet. If any batch has several lines, counting
+  that one, it's a bad line, since the rest could add to any batch.
 - An index with a bad line is ignored as a whole, so changes are only made up to the first gap.
 - The status lists a change under each missing batch that would hold it even if the others were empty.
   It counts a batch that was refused as missing, and only `apply` and `watch` say why.

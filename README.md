@@ -67,7 +67,8 @@ and `#` begins a comment.
 
 - **`index`** has a line for each batch: its number, and then the branches that it will touch, by the
   names that they have when its turn comes. A move touches both of its paths. A missing batch that
-  isn't in the index holds everything after it.
+  isn't in the index holds everything after it. If you give a batch several lines, write the index
+  under another name and rename it, since a part of it could pass for the whole.
 - **`N/SHA256SUMS`** lists batch N's files, as `sha256sum` writes it. The batch is taken once
   `changes` and every file that it names are listed, and match.
 - **`N/changes`** has a change on each line. One that doesn't fit the tree when its turn comes is

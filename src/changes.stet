@@ -89,6 +89,7 @@ pub table Mistake | message: Str {
   not_a_number    | "expected a batch's number"
   bad_path        | "a path isn't valid"
   into_itself     | "one path of a move contains the other"
+  unfinished      | "a line break is missing, so more may be on its way"
 }
 
 pub data BadLine { number: Int, mistake: Mistake }

@@ -1,7 +1,8 @@
 // The index, which announces the branches that each batch will touch.
+import shlex
 import sorted { SortedMap }
 import ./branches { Branch }
-import ./changes { Mistake }
+import ./changes { BadLine, Mistake }
 
 // The limit leaves room for the number of the batch after it.
 pub type BatchNumber = Int where 0 <= it < Int.max_value()
@@ -15,11 +16,12 @@ pub fn parse(text: Str) -> Index {
   claim if succeeds { result.is_valid() }
 
   // A line that's still being written would announce too little, so only whole ones count.
-  whole_lines = if text.find_last('\n') is some(end) { text[..end] } else { "" }
+  end = if text.find_last('\n') is some(at) { at + 1 } else { 0 }
 
-  var announced = Index.new()
-  changes.each_line(whole_lines, words => {
+  var announced = Index.new(), repeats_a_batch = false
+  changes.each_line(text[..end], words => {
     number = parse_number(words[0]) else fail Mistake.not_a_number
+    if announced.has(number) { repeats_a_batch = true }
     var touched = announced.remove(number) else []
     for word in words[1..] {
       touched.push(branches.parse(word) else fail Mistake.bad_path)
@@ -28,5 +30,18 @@ pub fn parse(text: Str) -> Index {
     _ = announced.put(number, touched)
   })
 
+  // Where a batch can have several lines, the rest of the index could add to any of them.
+  if end < text.size {
+    if repeats_a_batch or (leading_number(text[end..]) is some(number) and announced.has(number)) {
+      fail BadLine { number: text.lines().size, mistake: :unfinished }
+    }
+  }
+
   announced
+}
+
+// The rest of the line may have been cut anywhere, even between quotes.
+fn leading_number(line: Str) -> BatchNumber? {
+  [word] = try shlex.split(try line.words().first()) else return none
+  parse_number(word)
 }

@@ -12,6 +12,13 @@ test "a batch can touch several branches, the whole tree or nothing" {
   expect branches_of(announced, 5) is none
 }
 
+test "an unfinished line spoils an index that has several lines for a batch" {
+  expect parse(each("1 a\n2 b\n1 'c d", "1 a\n2 b\n '01' c", "1 a\n1 b\n2")) fails BadLine {
+    number: 3,
+    mistake: :unfinished,
+  }
+}
+
 test "an unfinished line announces nothing" {
   expect parse("1 a\n2 b").keys() == [1]
   expect parse(each("", "1 a")).is_empty()
