@@ -90,6 +90,23 @@ echo 'replace lancet/1 new' | publish 4
 eventually grep -qsx 'from 4' db/tree/archive/lancet/1
 test "$("$PROGRAM" status db feed)" = 'complete through batch 5'
 
+echo "It follows a feed whose link is pointed at another folder."
+mkdir -p mirror/monday mirror/tuesday
+(
+  cd mirror
+  "$PROGRAM" init db
+  ln -s monday feed
+  echo 'add retracted new' | publish 1
+  timeout 100 "$PROGRAM" watch db feed &
+  follower=$!
+  trap 'kill $follower 2> /dev/null || true' EXIT
+  eventually test -e db/tree/retracted
+
+  ln -sfn tuesday feed
+  echo 'remove retracted' | publish 2
+  eventually test ! -e db/tree/retracted
+)
+
 echo "It stops, and says why, if the feed is taken away."
 mv feed gone
 code=0
