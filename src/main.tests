@@ -1,4 +1,5 @@
 // These tests run the real main on a simulated machine.
+import file_details
 import random
 import server/scenarios {
   CommandResult, check_all_or_nothing, check_concurrent, power_loss, main_host, read_file,
@@ -606,5 +607,58 @@ test "a watcher applies each batch as it arrives, and lets the status be read" w
     expect watcher.exit_code() is none
     watcher.signal(:term)
     expect watcher.wait_for_exit(5s) is not none
+  })
+}
+
+// The names on the way to a feed at site/current/feed, where `current` is a link to `monday`.
+table FeedName | path: Str {
+  top          | "site"
+  link         | "site/current"
+  linked       | "site/monday"
+  feed         | "site/monday/feed"
+}
+
+fn set_aside(name: FeedName) {
+  main_host().run_function(() => {
+    io.Folder.open_to_edit(".").rename(name.path, "aside") catch e { panic("it stays: {e}") }
+  })
+}
+
+// Makes whatever is missing on the way to that feed, and delivers a batch to it.
+fn deliver_by_link(number: Int, changes: Str, folder: Path) {
+  for (name, contents) in batch_files(changes) {
+    write_file("site/{folder.display()}/feed/{number}/{name}", contents)
+  }
+
+  main_host().run_function(() => {
+    {
+      io.remove("site/current")
+      file_details.make_symlink(folder, "site/current")
+    } catch e {
+      panic("the link can't be made: {e}")
+    }
+  })
+}
+
+test "whichever name on the way to its feed changes, a watcher follows it or stops" with scenarios {
+  with_database("", () => {
+    deliver_by_link(1, "add a/1 retracted", "monday")
+    watcher = start_command("watch db site/current/feed")
+    expect becomes_true(5s, () => articles() == "a/1=retracted")
+    scenarios.wait(each(0s, 1h))
+
+    name = each(FeedName.all)
+    set_aside(name)
+
+    // If the feed itself is moved, the watcher hears of it at once, before it can be replaced.
+    is_replaced = name is not :feed and each(true, false)
+    if is_replaced {
+      deliver_by_link(2, "remove a/1", if name is :link { "tuesday" } else { "monday" })
+      expect becomes_true(5s, () => articles() == "")
+      expect watcher.exit_code() is none
+    } else {
+      expect watcher.wait_for_exit(5s) == 2
+      expect watcher.stderr() == "backfill: site/current/feed: no such file or folder\n"
+    }
   })
 }
