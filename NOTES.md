@@ -53,6 +53,7 @@
 - The status lists a change under each missing batch that would hold it even if the others were empty.
   It counts a batch that was refused as missing, and only `apply` and `watch` say why.
 - Runs on one database take turns. `watch` holds it only while it's applying, goes on after a refused
-  batch, and exits with 2 if the disk fails or the feed is removed.
+  batch, and exits with 2 if the disk fails or the feed is removed. If the feed's path comes to lead
+  to another folder, as when a link is changed, it follows that one within a few seconds.
 - After a crash, a skipped change may be reported again. A change that had begun is finished by the
   next run whatever the index says by then, so the status counts it as ready.
