@@ -103,8 +103,7 @@ test "a damaged batch changes nothing, and is taken once it's whole" with scenar
   })
 }
 
-// NOTES.md has an open question about the complaint.
-test "checksums that lacked only a file that no change names don't make a batch count twice"
+test "checksums that lacked only a file that no change names are still the same batch's"
     with scenarios {
   with_database("", () => {
     deliver(1, "add a/1 first\nmove a b")
@@ -113,11 +112,7 @@ test "checksums that lacked only a file that no change names don't make a batch 
     before = database_files()
     sums = read_file("feed/1/SHA256SUMS") else panic("it was delivered")
     write_file("feed/1/SHA256SUMS", sums + publisher.sum_line("readme", "hello"))
-    expect run_apply() == CommandResult {
-      exit_code: 1,
-      stderr: "backfill: batch 1 wasn't taken: another batch was already received under this number\n",
-    }
-
+    expect run_apply() == CommandResult {}
     expect database_files() == before and articles() == "b/1=first"
   })
 }
