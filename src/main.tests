@@ -117,6 +117,41 @@ test "checksums that lacked only a file that no change names are still the same 
   })
 }
 
+test "however its checksums grow, a batch is taken once, and only differs if what it does would" (
+  seed: u64,
+) with scenarios {
+  var rng = random.new(seed)
+  var files = batch_files("add a/1 first\nadd a/2 second\nmove a b")
+  files.retain(file => file.0 != "SHA256SUMS")
+  needed = files.size
+  for at in 0..rng.below(4) { files.push(("extra{at}", "unused")) }
+  altered = copy files[rng.below(needed)].0
+  rng.shuffle(edit files)
+
+  with_database("", () => {
+    for (name, contents) in files { write_file("feed/1/{name}", contents) }
+    var sums = "", output = ""
+    for (name, contents) in files {
+      sums.add(publisher.sum_line(name, contents))
+      write_file("feed/1/SHA256SUMS", sums)
+      run = run_apply()
+      output.add(run.stdout)
+      expect run.exit_code == if output.is_empty() { 1 } else { 0 }
+    }
+
+    expect output == "batch 1: received\nbatch 1: 3 applied, 0 skipped, 0 held\n"
+
+    for edit file in files {
+      if file.0 == altered { file.1.add("\nremove b") }
+      write_file("feed/1/{file.0}", file.1)
+    }
+
+    write_file("feed/1/SHA256SUMS", files.map(file => publisher.sum_line(file.0, file.1)).join(""))
+    expect run_apply().stderr.contains("another batch was already received under this number")
+    expect articles() == "b/1=first b/2=second"
+  })
+}
+
 test "a database has to be made first, and keeps its first number" with scenarios {
   with_database("", () => {
     expect run_command("init db") == CommandResult {}
