@@ -18,11 +18,6 @@
   work at the same place, since it may move the article away or put another at its path. So an article
   stays in the tree until then, and one that the late batch adds is there for a moment before the
   withdrawal is made. Once it has been made, nothing older brings the article back.
-- **Is a file that no change names part of its batch?** We kept yes: everything in SHA256SUMS counts
-  when two deliveries are compared. But a SHA256SUMS that's still being written looks whole once it
-  lists every file that's needed. If the batch is taken then, the tree is right, but the full list is
-  refused as a different batch on each run, until it's deleted from the feed. Writing SHA256SUMS under
-  another name and renaming it avoids that. Answering no would too, but changes what's saved.
 - **The spec gives no file formats,** so those in README.md are our own.
 
 ## Rules that must always hold
@@ -39,6 +34,7 @@
 - `7` and `007` are the same batch. Any name in the feed that isn't a number below 2^63 - 1, or
   `index`, is ignored.
 - Different contents under a number that was already received are refused, and the first ones stay.
+  Only `changes` and the files that it names count, so a batch is the same with or without a readme.
 - A batch with any bad line is refused whole. A move's two paths can't contain each other, and no
   change can name the whole tree.
 - A name has at most 255 bytes and no ASCII control characters. Names are compared byte for byte,

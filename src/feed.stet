@@ -91,11 +91,28 @@ fn parse_sum(line: Str) -> (Branch, Digest)? {
   (try branches.parse(name.trim_prefix("./")), digest)
 }
 
-// Two deliveries have the same fingerprint if they list the same files with the same contents.
-pub fn Delivery.fingerprint(self) -> Digest {
+// Two deliveries have the same fingerprint if their changes, and the files that those name, are the
+// same. Other files don't count, since a batch can be taken before they're listed.
+pub fn Delivery.fingerprint(self, listed: [Change]) -> Digest {
+  var needed = Set<Branch>()
+  needed.add([changes_name])
+  for change in listed {
+    if change.file() is some(file) { needed.add(file) }
+  }
+
+  @hash_sums(needed.keys())
+}
+
+// Trying every listed file first saves reading the changes, if there are no other files. It also
+// matches the fingerprints that earlier versions saved, which covered them all.
+pub fn Delivery.has_fingerprint(self, known: Digest) -> Bool {
+  @hash_sums(@sums.keys()) == known or @fingerprint(@parse_changes()) == known
+}
+
+fn Delivery.hash_sums(self, files: [Branch]) -> Digest {
   var hash = Sha256.new()
-  for file in @sums.keys().sorted() {
-    hash.add(@sums[file])
+  for file in files.sorted() {
+    hash.add(@sums.get(file) else fail Unusable.unlisted(file))
     hash.add("{branches.path(file)}\n")
   }
 
@@ -104,17 +121,20 @@ pub fn Delivery.fingerprint(self) -> Digest {
 
 // Returns the batch's changes, once every file that they need has at least begun to arrive.
 pub fn Delivery.read_changes(self) -> List<Change> {
-  var contents = List<u8>()
-  @read_file([changes_name], piece => contents.extend(piece))
-  listed = changes.parse(system.decode_file_name(contents)) catch line {
-    fail Unusable.bad_line(changes_name, line)
-  }
-
+  listed = @parse_changes()
   for change in listed {
     if change.file() is some(file) { _ = @open_file(file) }
   }
 
   listed
+}
+
+fn Delivery.parse_changes(self) -> List<Change> {
+  var contents = List<u8>()
+  @read_file([changes_name], piece => contents.extend(piece))
+  changes.parse(system.decode_file_name(contents)) catch line {
+    fail Unusable.bad_line(changes_name, line)
+  }
 }
 
 // Passes on a file's contents in pieces. They're only known to be right if this succeeds.

@@ -60,14 +60,32 @@ test "a link in a batch isn't followed" {
   expect read_batch().starts_with("feed/1/first: ")
 }
 
+fn fingerprint_now() -> Digest {
+  delivery = Feed.open("feed").open_batch("1")
+  delivery.fingerprint(delivery.parse_changes())
+}
+
 test "a fingerprint depends on the files, and not on how their checksums are listed" {
-  before = Feed.open("feed").open_batch("1").fingerprint()
+  before = fingerprint_now()
   listed = sum_line("./first", "first") + sum_line("changes", "add a/1 first\n").replace("  ", " *")
   io.save("feed/1/SHA256SUMS", listed + sum_line("SHA256SUMS", ""))
-  expect Feed.open("feed").open_batch("1").fingerprint() == before
+  expect fingerprint_now() == before
 
   io.save("feed/1/SHA256SUMS", listed + sum_line("first", "second"))
-  expect Feed.open("feed").open_batch("1").fingerprint() != before
+  expect fingerprint_now() != before
+}
+
+test "a batch is known by the fingerprint that an earlier version saved, which covers every file" {
+  io.append_lines("feed/1/SHA256SUMS", sum_line("readme", "hello"))
+  saved = sha256.sha256(concat([
+    sha256.sha256("add a/1 first\n"),
+    "changes\n",
+    sha256.sha256("first"),
+    "first\n",
+    sha256.sha256("hello"),
+    "readme\n",
+  ]))
+  expect Feed.open("feed").open_batch("1").has_fingerprint(saved)
 }
 
 test "a name with a backslash is read as sha256sum escapes it" {

@@ -59,16 +59,15 @@ fn receive(edit db: Database, source: Feed, number: BatchNumber, name: Str) {
   }
 
   delivery = source.open_batch(name)
-  fingerprint = delivery.fingerprint()
   if db.received.fingerprint_of(number) is some(known) {
-    if known != fingerprint { fail Refusal.differs }
+    if not delivery.has_fingerprint(known) { fail Refusal.differs }
     return
   }
 
   listed = delivery.read_changes()
   if db.received.overtaken_by(number, listed) is some(later) { fail Refusal.overtaken(later) }
 
-  db.store(number, Batch.new(fingerprint, listed), (file, article) => {
+  db.store(number, Batch.new(delivery.fingerprint(listed), listed), (file, article) => {
     delivery.read_file(file, piece => article.add(piece))
   })
 
