@@ -308,6 +308,21 @@ test "the status lists what each missing batch blocks, directly or through a mov
   })
 }
 
+test "the status spells out a name that isn't UTF-8, or that a terminal would act on"
+    with scenarios {
+  with_database("", () => {
+    listed = concat(["remove caf", [0xe9], "\nremove 'a \u{9b}2J'\nremove café"])
+    write_file("feed/2/changes", listed)
+    write_file("feed/2/SHA256SUMS", publisher.sum_line("changes", listed))
+    _ = run_apply()
+    expect run_status().stdout.lines()[2..] == [
+      `  batch 2: remove $'caf\xe9'`,
+      `  batch 2: remove $'a \xc2\x9b2J'`,
+      `  batch 2: remove 'café'`,
+    ]
+  })
+}
+
 test "an index that arrives late releases what it shows to be independent" with scenarios {
   with_database("", () => {
     deliver(2, "add a/1 first")

@@ -2,7 +2,7 @@
 import codec
 import sha256
 
-pub fn sum_line(name: Str, contents: Str) -> Text {
+pub fn sum_line(name: Str, contents: [u8]) -> Text {
   "{codec.hex(sha256.sha256(contents))}  {name}\n"
 }
 
