@@ -25,6 +25,29 @@ test "a path is the same branch however its bytes were split up as they were rea
     == ["café", "€\u{fffd}"]
 }
 
+// Returns the bytes that a shell makes of a word. shlex can't, if they aren't UTF-8.
+fn unquoted(word: Str) -> List<u8>? {
+  if word.strip_prefix("$'")?.strip_suffix("'") is some(inside) {
+    if inside.has('\'') or inside.count("\\") != inside.count("\\x") { return none }
+    return inside.replace("%", "%25").replace("\\x", "%").bytes.percent_decode()
+  }
+
+  [only] = try shlex.split(word) else return none
+  copy only.bytes
+}
+
+test "any branch is shown in a way that's safe to print, and that a shell reads as its path" (
+  text: Text,
+  raw: List<u8>,
+) {
+  bytes =
+    concat([text, raw, each("", "'\\x41\u{202e}")]).filter(byte => byte >= ' ' and byte != 0x7f)
+  branch = parse(system.decode_file_name(bytes)) else return
+  shown = quoted(branch)
+  expect not shown.chars.any(char => char.is_unsafe_to_print())
+  expect unquoted(shown) == (bytes.strip_suffix("/") else bytes)
+}
+
 // One name begins with the other, which doesn't make them overlap.
 type Name = a | ab
 
