@@ -38,7 +38,8 @@
 - A batch with any bad line is refused whole. A move's two paths can't contain each other, and no
   change can name the whole tree.
 - A name has at most 255 bytes and no ASCII control characters. Names are compared byte for byte,
-  however they were quoted.
+  however they were quoted. One that isn't UTF-8, or isn't safe to print, is shown as `$'caf\xe9'`.
+  In the feed, a byte that isn't UTF-8 has to be written as itself.
 - Missing folders above an add or a move are made, and a folder stays when it becomes empty.
 - A later batch's `add` may bring a withdrawn article back. A `replace` never does.
 - Links below the top of the feed or the tree are never followed. One in the tree counts as an article.

@@ -45,9 +45,17 @@ fn is_name(name: Str) -> Bool {
 // Returns the branch's path from the top of the tree, which is empty for the top itself.
 pub fn path(branch: [Text]) -> Text { branch.join("/") }
 
-// Returns the branch as it's written in an index or a batch.
+// Returns the branch as a word that's safe to print, and that a shell reads as its path.
 pub fn quoted(branch: [Text]) -> Text {
-  if branch.is_empty() { "." } else { shlex.quote(path(branch)) }
+  if branch.is_empty() { return "." }
+  word = path(branch)
+  if not word.chars.any(char => char.is_unsafe_to_print()) { return shlex.quote(word) }
+
+  escaped = system.raw_name_bytes(word).map(byte => {
+    if byte >= 0x80 or byte is '\'' | '\\' { "\\x{byte.hex(2)}" } else { "{Char(byte)}" }
+  })
+
+  "$'{escaped.join("")}'"
 }
 
 // `inner` is `outer`, or lies below it.
