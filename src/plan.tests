@@ -33,3 +33,8 @@ test "a round ends with its batch, or before a change that overlaps it" {
   plan = plan_for("", [(1, "add a/1 f\nadd a/2 f\nmove a b\nadd c f\nadd a/1 f"), (2, "remove d")])
   expect plan.summary() == "1:[0, 1] 1:[2, 3] 1:[4] 2:[0]"
 }
+
+test "archiving and renewing many articles, one after another, takes two rounds" {
+  lines = List.filled_by(1000, at => "move j/{at} old/j/{at}\nadd j/{at} f")
+  expect plan_for("", [(1, lines.join("\n"))]).rounds().size == 2
+}
