@@ -1,4 +1,6 @@
+import random
 import ./backlog { Settled }
+import ./model
 
 // Plans for a database that starts at batch 1, and has made none of these batches' changes.
 fn plan_for(index_text: Str, batches: [(Int, Str)]) -> Plan {
@@ -37,4 +39,26 @@ test "a round ends with its batch, or before a change that overlaps it" {
 test "archiving and renewing many articles, one after another, takes two rounds" {
   lines = List.filled_by(1000, at => "move j/{at} old/j/{at}\nadd j/{at} f")
   expect plan_for("", [(1, lines.join("\n"))]).rounds().size == 2
+}
+
+// Each round costs several syncs, so there mustn't be more than the order of the changes calls for.
+test "a batch takes as many rounds as its longest chain of overlapping changes" (seed: u64) {
+  var rng = random.new(seed)
+  edits = model.random_batches(edit rng).flat_map(batch => batch.edits)
+
+  // The length of the longest chain that ends with each change.
+  var chains = List<Int>()
+  for at, later in edits {
+    var longest = 0
+    for earlier in 0..at {
+      if model.any_overlap(edits[earlier].paths(), later.paths()) {
+        longest = max(longest, chains[earlier])
+      }
+    }
+
+    chains.push(longest + 1)
+  }
+
+  plan = plan_for("", [(1, edits.map(step => step.line()).join("\n"))])
+  expect plan.rounds().size == (chains.max() else 0)
 }
