@@ -50,7 +50,7 @@ pub fn ready_rounds(received: Backlog, announced: Index) -> List<Round> {
     if is_listed(result, id) { pending(received, id) is not none }
   }
 
-  claim is_ascending(result)
+  claim lists_each_once(result)
 
   // No change goes ahead of a missing batch that could affect it.
   claim every id: ChangeId {

@@ -3,7 +3,8 @@
 // finishes those first, whatever the index says by then.
 import sorted
 import ./backlog { Backlog, Batch }
-import ./branches { Branch, Region }
+import ./bookings { Bookings }
+import ./branches { Branch }
 import ./changes { Change, avoids, independent }
 import ./index { Index }
 import ./schedule { Step, clash }
@@ -58,7 +59,7 @@ pub spec fn Round.has(self, id: ChangeId) -> Bool { id.batch == @batch and @posi
 
 spec fn Round.has_step(self, origin: Origin) -> Bool { origin is :change(id) and @has(id) }
 
-// The rounds hold just those of the first `count` steps that don't wait, each once and in order.
+// The rounds hold just those of the first `count` steps that don't wait, each once.
 spec fn Plan.is_split_into(self, rounds: [Round], waits: [Bool], count: Int) -> Bool {
   (every round in rounds {
     every position in round.positions {
@@ -70,63 +71,68 @@ spec fn Plan.is_split_into(self, rounds: [Round], waits: [Bool], count: Int) -> 
     and (every at in 0..count {
       waits[at] or any round in rounds { round.has_step(@origins[at]) }
     })
-    and is_ascending(rounds)
+    and lists_each_once(rounds)
 }
 
-// The rounds' changes are in the publisher's order, so none is listed twice.
-pub spec fn is_ascending(rounds: [Round]) -> Bool {
+// The batches are in order, and so are the changes of each round. No change is in two rounds.
+pub spec fn lists_each_once(rounds: [Round]) -> Bool {
   every at in 0..rounds.size {
     (every j in 0..rounds[at].positions.size {
       every i in 0..j { rounds[at].positions[i] < rounds[at].positions[j] }
-    }) and every earlier in 0..at { rounds[earlier].is_before(rounds[at]) }
+    }) and every earlier in 0..at { rounds[earlier].may_precede(rounds[at]) }
   }
 }
 
-pub spec fn Round.is_before(self, other: Round) -> Bool {
+pub spec fn Round.may_precede(self, other: Round) -> Bool {
   @batch < other.batch
-    or (@batch == other.batch and every a in @positions {
-      every b in other.positions { a < b }
-    })
+    or (@batch == other.batch and every at in @positions { not other.positions.has(at) })
 }
 
-spec fn Plan.keeps_apart(self, round: Round) -> Bool {
-  every b in 0..@steps.size {
-    every a in 0..b {
-      if round.has_step(@origins[a]) and round.has_step(@origins[b]) {
+// Of two steps that clash, the earlier one is in an earlier round.
+spec fn Plan.keeps_order(self, rounds: [Round]) -> Bool {
+  every b in 0..@steps.size, j in 0..rounds.size {
+    every a in 0..b, i in j..rounds.size {
+      if rounds[i].has_step(@origins[a]) and rounds[j].has_step(@origins[b]) {
         not clash(@steps[a], @steps[b])
       }
     }
   }
 }
 
-// Returns the changes that can be made now, in order.
+// Returns the changes that can be made now, a batch at a time. A round is costly to save, so each
+// change joins the earliest of its batch's rounds that it can.
 pub fn Plan.rounds(self) -> List<Round> {
   claim schedule.waiting(@steps) returns _
   claim @is_split_into(result, schedule.waiting(@steps), @steps.size)
-  claim every round in result { @keeps_apart(round) }
+  claim @keeps_order(result)
 
-  var rounds = List<Round>(), touched = Region.new()
+  var rounds = List<Round>(), booked = Bookings.new(), batch_start = 0
   waits = schedule.waiting(@steps)
   for at in 0..@steps.size {
     invariant @is_split_into(rounds, waits, at)
-    invariant every round in rounds { round.positions.size > 0 and @keeps_apart(round) }
-    invariant if rounds.last() is some(round) {
-      every done in 0..at {
-        if round.has_step(@origins[done]) {
-          every branch in @steps[done].branches { touched.members.has(branch) }
-        }
+    invariant @keeps_order(rounds)
+    invariant every round in rounds { round.positions.size > 0 }
+    invariant 0 <= batch_start <= rounds.size and every turn in 0..rounds.size {
+      (turn >= batch_start) == (rounds[turn].batch == rounds[rounds.size - 1].batch)
+    }
+
+    invariant every turn in batch_start..rounds.size, done in 0..at {
+      if rounds[turn].has_step(@origins[done]) {
+        every branch in @steps[done].branches { booked.has(branch, turn) }
       }
     }
 
     if waits[at] { continue }
     :change(id) = @origins[at] else panic("a missing batch always waits")
-    if rounds.last()?.batch != id.batch or touched.overlaps_any(@steps[at].branches) {
-      rounds.push(Round { batch: id.batch, positions: [] })
-      touched = Region.new()
+    if rounds.last()?.batch != id.batch {
+      booked = Bookings.new()
+      batch_start = rounds.size
     }
 
-    rounds[rounds.size - 1].positions.push(id.at)
-    touched.add_all(@steps[at].branches)
+    turn = max(batch_start, booked.first_free_for_all(@steps[at].branches))
+    if turn == rounds.size { rounds.push(Round { batch: id.batch, positions: [] }) }
+    rounds[turn].positions.push(id.at)
+    booked.book_all(@steps[at].branches, turn)
   }
 
   rounds

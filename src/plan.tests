@@ -31,9 +31,9 @@ test "a batch that has arrived counts for its changes, and not for what was anno
   expect plan.summary() == "3:[0]"
 }
 
-test "a round ends with its batch, or before a change that overlaps it" {
+test "a change joins the first of its batch's rounds that's after all that it overlaps" {
   plan = plan_for("", [(1, "add a/1 f\nadd a/2 f\nmove a b\nadd c f\nadd a/1 f"), (2, "remove d")])
-  expect plan.summary() == "1:[0, 1] 1:[2, 3] 1:[4] 2:[0]"
+  expect plan.summary() == "1:[0, 1, 3] 1:[2] 1:[4] 2:[0]"
 }
 
 test "archiving and renewing many articles, one after another, takes two rounds" {

@@ -12,7 +12,7 @@ spec fn Plan.yields(
     and @lines_up(received, announced)
     and schedule.is_schedule(@steps, waits)
     and @is_split_into(rounds, waits, @steps.size)
-    and every round in rounds { @keeps_apart(round) }
+    and @keeps_order(rounds)
 }
 
 spec fn Plan.step_of(self, id: ChangeId) -> Int {
