@@ -46,12 +46,10 @@ test "an index that shows that it's cut short never announces less for a batch t
       continue
     }
 
-    if Set.of(numbers).size < numbers.size {
-      for number in cut_short.keys() {
-        expect branches_of(cut_short, number) == branches_of(whole, number)
-      }
+    expect if Set.of(numbers).size < numbers.size {
+      cut_short.keys().all(number => branches_of(cut_short, number) == branches_of(whole, number))
     } else {
-      expect cut_short.size == numbers.size - 1
+      cut_short.size == numbers.size - 1
     }
   }
 }
