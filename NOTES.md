@@ -16,8 +16,12 @@
   line that marks the end, would rule it out, but refuse indexes that work today.
 - **Should a withdrawal wait for a missing batch?** We decided yes, where that batch has announced
   work at the same place, since it may move the article away or put another at its path. So an article
-  stays in the tree until then, and one that the late batch adds is there for a moment before the
-  withdrawal is made. Once it has been made, nothing older brings the article back.
+  stays in the tree until then, even one that a late batch adds after the withdrawal was received. That
+  lasts for days if another batch is still missing there. Holding such an add would keep the article
+  out of sight, but break rule 4. Once a withdrawal has been made, nothing older brings the article back.
+- **Should a path that ends with a slash have to be a folder?** For now the slash is dropped. So
+  `move a/1.xml archive/` makes an article called `archive`, or is skipped if that name is taken, where
+  `mv` would put it inside the folder. The other choice is to refuse or skip such a change.
 - **The spec gives no file formats,** so those in README.md are our own.
 
 ## Rules that must always hold

@@ -213,6 +213,23 @@ test "a withdrawal that arrives before its article still withdraws it" with scen
   })
 }
 
+// NOTES.md has an open question about this.
+test "an article is published while its withdrawal waits for another missing batch" with scenarios {
+  with_database("1 a\n2 a\n", () => {
+    deliver(3, "remove a/1")
+    _ = run_apply()
+    deliver(1, "add a/1 retracted")
+    _ = run_apply()
+    expect articles() == "a/1=retracted"
+    expect run_status().stdout
+      .contains("batch 2 is missing, and blocks 1 change\n  batch 3: remove")
+
+    deliver(2, "move a/1 a/2")
+    _ = run_apply()
+    expect articles() == "a/2=retracted"
+  })
+}
+
 test "a late batch can't revive an article, even if the index was wrong" with scenarios {
   with_database("1 b\n", () => {
     deliver(2, "remove a/1")
