@@ -122,7 +122,12 @@ Each proof about the program covers one run, and stops at the calls that read or
   and at a sample of those of drawn ones. test/large.py also kills the real program.
 - That the status prints those lists, with a heading for each gap. Its whole text is compared with a
   plain version's on drawn feeds.
-- On fixed cases alone: the formats, that links aren't followed, two runs at once and the watcher.
+- That a run makes the changes that it chose, and needs no more rounds of disk syncs for a batch than
+  the order of its changes calls for.
+- That the index is read as its publisher meant it, and that a second delivery of a batch is told from
+  a different batch. Drawn indexes are cut short at every byte, and checksums grow a line at a time.
+- On fixed cases alone: the rest of the formats, that links aren't followed, two runs at once and the
+  watcher.
 
 Checksums are checked at run time. So is whether the index told the truth where it mattered, by the
 search above, since nothing can be proved about what a publisher sends.
