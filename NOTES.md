@@ -1,28 +1,9 @@
 # Notes
 
 ## Open questions for the owner
-- **May a folder move while a missing batch has work inside it?** We decided no. The move waits, and
-  so does every later change under its old or its new name. Going ahead would show articles at an
-  address that they may never have had, such as one that the missing batch withdraws. The price is
-  that one late article can hold up a whole renamed journal.
-- **What if a late batch goes outside the branches that the index announced for it?** If no later
-  change has gone ahead there, it's taken as usual. Otherwise the in-order tree could only be had by
-  undoing what readers have seen, which could revive a withdrawn article. So the whole batch is
-  refused, and stays missing until the publisher sends one without that change.
-- **May a batch have several lines in the index?** We kept yes. But if such an index is read while it's
-  being written, and ends just where a line does, or before any batch's second line, nothing shows that
-  more is coming. Changes may then go ahead too soon, and an honest late batch is refused as above.
-  Writing the index under another name and renaming it avoids that. Answering no, or asking for a last
-  line that marks the end, would rule it out, but refuse indexes that work today.
-- **Should a withdrawal wait for a missing batch?** We decided yes, where that batch has announced
-  work at the same place, since it may move the article away or put another at its path. So an article
-  stays in the tree until then, even one that a late batch adds after the withdrawal was received. That
-  lasts for days if another batch is still missing there. Holding such an add would keep the article
-  out of sight, but break rule 4. Once a withdrawal has been made, nothing older brings the article back.
-- **Should a path that ends with a slash have to be a folder?** For now the slash is dropped. So
-  `move a/1.xml archive/` makes an article called `archive`, or is skipped if that name is taken, where
-  `mv` would put it inside the folder. The other choice is to refuse or skip such a change.
-- **The spec gives no file formats,** so those in README.md are our own.
+- **What does the log say of a run that an older version left unfinished?** Its changes were begun
+  before there was a log. We give an entry to each one that hasn't reached the tree yet, and none to
+  the rest. Otherwise an article could change without an entry, against rule 7.
 
 ## Rules that must always hold
 1. Once every batch has arrived, my tree is exactly what applying them in order would have made.
@@ -32,8 +13,21 @@
    change, and I can see which missing batches those are.
 5. A crash, a power cut or a second run at the same time never loses a change or makes it twice.
 6. A batch that's damaged or half delivered changes nothing, and no batch reaches outside the tree.
+7. After any run that finishes, replaying the log's entries in order, on the articles that were there
+   when it began, gives exactly my tree's articles, and no article changed without an entry.
+8. Crashes, power cuts, repeated batches and simultaneous runs never lose an entry or make one twice.
+   An entry is printed only once its change is in the tree for good, and from then on its number
+   always means the same entry.
+9. If I keep asking for what's after the last number that I saw, I get every entry once, or am told
+   that I can't.
 
 ## Other rules
+- A folder's move waits while a missing batch has work inside it, and so does every later change under
+  its old or its new name.
+- A withdrawal waits for a missing batch that could affect it. Until then the article stays in the
+  tree, even one that a late batch adds after the withdrawal was received.
+- A late batch that goes outside its branches in the index is refused whole if a later change has gone
+  ahead there, and stays missing until it's sent without that change. Otherwise it's taken as usual.
 - Batches are numbered without gaps from 1, or from `--first`. Lower numbers in the feed are ignored.
 - `7` and `007` are the same batch. Any name in the feed that isn't a number below 2^63 - 1, or
   `index`, is ignored.
@@ -55,8 +49,14 @@
 - An index with a bad line is ignored as a whole, so changes are only made up to the first gap.
 - The status lists a change under each missing batch that would hold it even if the others were empty.
   It counts a batch that was refused as missing, and only `apply` and `watch` say why.
-- Runs on one database take turns. `watch` holds it only while it's applying, goes on after a refused
-  batch, and exits with 2 if the disk fails or the feed is removed. If the feed's path comes to lead
-  to another folder, as when a link is changed, it follows that one within a few seconds.
+- Runs on one database take turns, apart from `log`. `watch` holds it only while it's applying, goes on
+  after a refused batch, and exits with 2 if the disk fails or the feed is removed. If the feed's path
+  comes to lead to another folder, as when a link is changed, it follows that one within a few seconds.
 - After a crash, a skipped change may be reported again. A change that had begun is finished by the
   next run whatever the index says by then, so the status counts it as ready.
+- A run gives out a batch's entries together, once it has made all of that batch's changes that it can.
+  `log` prints the log as it was when it started, whatever is applied or trimmed meanwhile.
+- A baseline name's control characters are shown as escapes, as in `$'a\x0ab'`.
+- For `--path`, a skipped change has the paths that it names in the tree, and `.` is the whole tree.
+  A PATH with an empty, `.` or `..` name in it is refused with 2.
+- To move or remove a folder, a run has to be able to list all that's below it, or it stops with 2.

@@ -81,6 +81,9 @@ and `#` begins a comment.
 | `move FROM TO` | Moves an article or a whole folder | FROM is absent, or TO is taken or below an article |
 | `remove PATH` | Withdraws an article or a whole folder | PATH is absent |
 
+A slash at the end of a path means nothing, and a move's TO is always the whole new name. So unlike
+`mv`, `move a/1.xml archive/` makes an article called `archive`, or is skipped if that name is taken.
+
 To start from a baseline, put it in DATABASE/tree before `init`. After that, others may only read the
 tree. Keep the database on one file system, which tells upper case from lower. `watch` uses inotify,
 so for a feed that another machine writes over NFS, run `apply` on a timer.

@@ -213,7 +213,6 @@ test "a withdrawal that arrives before its article still withdraws it" with scen
   })
 }
 
-// NOTES.md has an open question about this.
 test "an article is published while its withdrawal waits for another missing batch" with scenarios {
   with_database("1 a\n2 a\n", () => {
     deliver(3, "remove a/1")
