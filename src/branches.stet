@@ -52,7 +52,11 @@ pub fn quoted(branch: [Text]) -> Text {
   if not word.chars.any(char => char.is_unsafe_to_print()) { return shlex.quote(word) }
 
   escaped = system.raw_name_bytes(word).map(byte => {
-    if byte >= 0x80 or byte is '\'' | '\\' { "\\x{byte.hex(2)}" } else { "{Char(byte)}" }
+    if byte < ' ' or byte >= 0x7f or byte is '\'' | '\\' {
+      "\\x{byte.hex(2)}"
+    } else {
+      "{Char(byte)}"
+    }
   })
 
   "$'{escaped.join("")}'"

@@ -48,6 +48,16 @@ test "any branch is shown in a way that's safe to print, and that a shell reads 
   expect unquoted(shown) == (bytes.strip_suffix("/") else bytes)
 }
 
+expect quoted(["a", "two\nlines\u{7f}"]) == `$'a/two\x0alines\x7f'`
+
+test "so is a baseline's name, which may have control characters" (raw: List<u8>) {
+  bytes =
+    concat([raw, each("x", "\n", "\r", "\t", "\u{1b}[2J", "\u{7f}")]).filter(byte => byte != 0)
+  shown = quoted([system.decode_file_name(bytes)])
+  expect not shown.chars.any(char => char.is_unsafe_to_print())
+  expect unquoted(shown) == bytes
+}
+
 // One name begins with the other, which doesn't make them overlap.
 type Name = a | ab
 
