@@ -1,7 +1,9 @@
 // The tree of articles on the disk. No call here follows a link.
 import io
+import system
 import ./branches { Branch }
 import ./changes { Change, Obstacle, Site }
+import ./events { Event }
 
 pub type Tree { top: io.Folder }
 
@@ -30,6 +32,35 @@ fn Tree.site(self, branch: Branch) -> Site {
   }
 
   :vacant
+}
+
+// Passes on what would happen to each article, if the change were made now. It may have no
+// obstacle.
+pub fn Tree.each_event<E>(self, change: Change, handle: fn(Event) fails E) {
+  path = change.path
+  match change.action {
+    :add(_) | :replace(_) =>
+      handle(if @top.exists(branches.path(path)) { :replaced(path) } else { :added(path) })
+    :move(to) => @each_article(path, from => handle(:moved(from, to + from[path.size..])))
+    :remove => @each_article(path, article => handle(:withdrawn(article)))
+  }
+}
+
+// Passes on each article at or below the branch, sorted name by name in byte order.
+fn Tree.each_article<E>(self, branch: Branch, handle: fn(Branch) fails E) {
+  // What's left to visit, with the next one last.
+  var left: List<(Branch, Bool)> = [(branch, @site(branch) is :folder)]
+  while left.pop() is some((next, is_folder)) {
+    if not is_folder {
+      handle(next)
+      continue
+    }
+
+    // A listing is sorted as text, which misplaces a name that isn't UTF-8.
+    var inside = @top.list(branches.path(next))
+    inside.sort_by(entry => system.raw_name_bytes(entry.name))
+    for entry in reverse inside { left.push((next + [entry.name], entry.stat.kind is :folder)) }
+  }
 }
 
 // A change, and its own name in a folder outside the tree. That's where a new article comes from,

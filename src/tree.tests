@@ -31,6 +31,40 @@ test "a link in the tree is an article, and never a way out" {
   expect obstacle_to("remove link") is none
 }
 
+fn events_of(line: Str) -> List<Text> {
+  var told = List<Text>()
+  Tree(io.Folder.open_to_edit("tree"))
+    .each_event(changes.parse(line)[0], event => told.push("{event}"))
+  told
+}
+
+test "a change's events say what would really happen" {
+  expect events_of(each("add a/1 f", "replace a/1 f")) == ["replaced a/1"]
+  expect events_of(each("add x/y/z f", "add x/y/z/ f")) == ["added x/y/z"]
+  expect events_of("move a/1 'x y/'") == ["moved a/1 'x y'"]
+  expect events_of("remove a/1") == ["withdrawn a/1"]
+}
+
+test "a folder has an event for each article and link below it, and none for folders" {
+  io.make_folders("tree/a/empty/inside")
+  file_details.make_symlink("../../outside", "tree/a/link")
+  expect events_of("move a x/y") == ["moved a/1 x/y/1", "moved a/2 x/y/2", "moved a/link x/y/link"]
+  expect events_of("remove a") == ["withdrawn a/1", "withdrawn a/2", "withdrawn a/link"]
+  expect events_of("remove a/link") == ["withdrawn a/link"]
+  expect events_of(each("remove a/empty", "move a/empty x")).is_empty()
+}
+
+test "a folder's articles are sorted name by name, in byte order" {
+  top = io.Folder.open_to_edit("tree")
+  top.make_folders("d/2020")
+  for name in ["é", system.decode_file_name([0x80]), "a", "Z", "2020.xml", "2020/9", "2020\n"] {
+    top.save("d/{name}", "")
+  }
+
+  expect events_of("remove d").map(event => event.replace("withdrawn ", ""))
+    == ["d/2020/9", `$'d/2020\x0a'`, "d/2020.xml", "d/Z", "d/a", `$'d/\x80'`, "'d/é'"]
+}
+
 test "a round of changes is durable, and making it again changes nothing" {
   listed = changes.parse("add x/y/1 f\nreplace a/1 f\nmove b x/b\nremove c")
   jobs = List.filled_by(listed.size, at => Job { change: listed[at], slot: "{at}" })
