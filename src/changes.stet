@@ -1,5 +1,6 @@
 // The four kinds of change that a batch can hold, and when each of them takes effect.
 import bytes { Bytes }
+import json { Json }
 import shlex
 import ./branches { Branch, leads_down, overlap }
 
@@ -9,6 +10,7 @@ pub type Action = add(file: Branch) | replace(file: Branch) | move(to: Branch) |
 pub data Change { path: Branch, action: Action }
 
 pub Change is Bytes
+pub Change is Json
 
 // Returns where the change leaves its article or folder. Only a move's differs from its path.
 pub fn Change.target(self) -> read Branch {

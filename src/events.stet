@@ -1,4 +1,5 @@
 // What can happen to an article, as the log tells it.
+import json { Json }
 import ./branches { Branch, quoted }
 import ./changes { Change, Obstacle }
 
@@ -8,6 +9,8 @@ pub type Event =
   | moved(from: Branch, to: Branch)
   | withdrawn(Branch)
   | skipped(Change, Obstacle)
+
+pub Event is Json
 
 Event is Shown {
   fn text(self) -> Text {
