@@ -2,8 +2,10 @@
 //
 // A round is saved as started before the tree is touched, and the next run finishes it before doing
 // anything else. So a change is only ever repeated while nothing has happened on top of it.
+// Its entries for the log are saved with it, while the tree still shows what it will do.
 import ./backlog { Backlog }
 import ./database { Database }
+import ./events { Event }
 import ./plan { Round }
 import ./tree { Tree }
 
@@ -19,6 +21,9 @@ pub fn finish_interrupted(edit db: Database) {
       "batch {number}: finished {started.size.with_noun("change", "changes")} of an interrupted run"
     )
   }
+
+  // A run may also have stopped between its last save and publishing.
+  db.publish_log()
 }
 
 pub fn apply_ready(edit db: Database, rounds: [Round]) {
@@ -37,6 +42,7 @@ pub fn apply_ready(edit db: Database, rounds: [Round]) {
     }
 
     db.save_progress(number)
+    db.publish_log()
     held = db.received.batch(number).unfinished()
     Console.print("batch {number}: {applied} applied, {skipped} skipped, {held} held")
   }
@@ -77,7 +83,9 @@ fn make_round(edit db: Database, articles: Tree, round: Round) -> Int {
 
     job = db.job(round.batch, at)
     if articles.obstacle(job.change) is some(obstacle) {
-      Console.print("batch {round.batch}: skipped {job.change}: {obstacle.message}")
+      skip = Event.skipped(job.change, obstacle)
+      Console.print("batch {round.batch}: {skip}")
+      db.record(round.batch, skip)
       db.mark(round.batch, at, :done)
       continue
     }
@@ -87,6 +95,7 @@ fn make_round(edit db: Database, articles: Tree, round: Round) -> Int {
       fail slots.error(job.slot, :missing)
     }
 
+    articles.each_event(job.change, event => db.record(round.batch, event))
     db.mark(round.batch, at, :started)
     started.push(at)
   }

@@ -6,12 +6,15 @@
 //     state/batches/N/progress  how far each of its changes has got
 //     state/batches/N/0, 1, …   what the change at that position puts in the tree, or takes out
 //     state/incoming/           a batch that's still being copied in
+//     state/log, published      what happened to each article (see logbook.stet)
 import bytes { Anywhere, Bytes }
 import io
 import ./backlog { Backlog, Batch, Digest, Progress, Settled }
 import ./branches { Branch }
 import ./changes { Change }
+import ./events { Event }
 import ./index { BatchNumber }
+import ./logbook { Mark }
 import ./tree { Job, Tree }
 
 pub const tree_name = "tree"
@@ -20,7 +23,10 @@ const batches_path = "state/batches"
 const incoming_path = "state/incoming"
 
 data SavedChanges { fingerprint: Digest, changes: List<Change> }
-data SavedProgress { progress: List<Progress> }
+
+// `log_end` is past the entries of every change that has begun. The two are saved in one file, so a
+// crash keeps a change's turn and its entries together, or forgets both.
+data SavedProgress { progress: List<Progress>, log_end: Mark? = none }
 
 SavedChanges is Bytes { is_saved = true }
 SavedProgress is Bytes { is_saved = true }
@@ -54,21 +60,27 @@ pub fn create(path: Path, first: BatchNumber) {
 }
 
 // The system releases the lock however the process ends.
-pub type Database { top: io.Folder, lock: io.Lock, pub readonly received: Backlog }
+pub type Database {
+  top: io.Folder,
+  lock: io.Lock,
+  pub readonly received: Backlog,
+  log: logbook.Writer,
+}
 
 // Waits until no other run is using the database.
 pub fn Database.open(path: Path) -> Database {
   check_made(path)
   top = io.Folder.open_to_edit(path)
   lock = top.lock()
-  received = load_backlog(top)
+  (received, log_ends) = load_backlog(top)
 
   // A run that was killed may have left state that can be read, but that a power cut would undo.
   var folders: List<Text> = ["state", batches_path]
   for number in received.open.keys() { folders.push(batch_path(number)) }
   top.sync_all(folders)
 
-  database = Database { top, lock, received }
+  log = logbook.Writer(top.subfolder("state"), log_ends.values())
+  database = Database { top, lock, received, log }
   database.remove_leftovers()
   database
 }
@@ -78,7 +90,13 @@ pub fn read_backlog(path: Path) -> Backlog {
   check_made(path)
   top = io.Folder.open_to_read(path)
   _lock = top.lock(shared: true)
-  load_backlog(top)
+  load_backlog(top).0
+}
+
+// Opens the folder that the log is in, without waiting for any run.
+pub fn open_state_to_read(path: Path) -> io.Folder {
+  check_made(path)
+  io.Folder.open_to_read(path).subfolder("state")
 }
 
 // `create` saves this file last.
@@ -92,17 +110,19 @@ fn stored_batches(top: io.Folder) -> List<BatchNumber> {
   top.list_names(batches_path).filter_map(name => index.parse_number(name))
 }
 
-fn load_backlog(top: io.Folder) -> Backlog {
-  var received = Backlog(load<Settled>(top, settled_path))
+// Also returns the mark that was saved with each batch's progress.
+fn load_backlog(top: io.Folder) -> (Backlog, Map<Int, Mark>) {
+  var received = Backlog(load<Settled>(top, settled_path)), log_ends = Map<Int, Mark>()
   for number in stored_batches(top) {
     if number < received.settled.next() or received.open.has(number) { continue }
     SavedChanges { fingerprint, changes } = load<SavedChanges>(top, "{batch_path(number)}/changes")
-    SavedProgress { progress } = load<SavedProgress>(top, "{batch_path(number)}/progress")
+    SavedProgress { progress, log_end } = load<SavedProgress>(top, "{batch_path(number)}/progress")
     if progress.size != changes.size { fail DatabaseError.damaged(top.name_of(batch_path(number))) }
     received.add(number, Batch { fingerprint, changes, progress })
+    if log_end is some(mark) { log_ends[number] = mark }
   }
 
-  received
+  (received, log_ends)
 }
 
 fn load<T: Bytes<Anywhere> + Owned>(top: io.Folder, path: Str) -> T {
@@ -165,10 +185,17 @@ pub fn Database.mark(edit self, number: Int, at: Size, progress: Progress) {
   @received.mark(number, at, progress)
 }
 
-pub fn Database.save_progress(self, number: Int) {
-  saved = SavedProgress { progress: @received.batch(number).progress }
+// So does this.
+pub fn Database.record(edit self, number: Int, take event: Event) { @log.add(number, event) }
+
+pub fn Database.save_progress(edit self, number: Int) {
+  log_end = @log.sync()
+  saved = SavedProgress { progress: @received.batch(number).progress, log_end }
   @top.save("{batch_path(number)}/progress", bytes.encode(saved))
 }
+
+// Lets readers see the entries that were saved. No change may be left started.
+pub fn Database.publish_log(edit self) { @log.publish() }
 
 // Opens the folder that has a slot for each of a batch's changes.
 pub fn Database.open_slots(self, number: Int) -> io.Folder { @top.subfolder(batch_path(number)) }

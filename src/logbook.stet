@@ -14,7 +14,10 @@ const log_name = "log"
 const published_name = "published"
 const chunk_size = 65_536
 
-pub data Entry { number: Size, batch: Int, event: Event }
+// Entries are numbered from 1, so 0 comes before them all.
+pub type EntryNumber = Int where it >= 0
+
+pub data Entry { number: EntryNumber, batch: Int, event: Event }
 
 Entry is Json { is_saved = true }
 
@@ -23,7 +26,7 @@ Entry is Shown {
 }
 
 // The place just after an entry. `offset` counts the bytes of all the entries up to there.
-pub data Mark { number: Size, offset: Size }
+pub data Mark { number: EntryNumber, offset: Size }
 
 pub Mark is Bytes { is_saved = true }
 Mark is Json { is_saved = true }
@@ -34,7 +37,7 @@ fn later(a: Mark, b: Mark) -> Mark {
   if b.number > a.number { b } else { a }
 }
 
-pub type LogError = past_end(last: Size) | damaged(Text)
+pub type LogError = past_end(last: EntryNumber) | damaged(Text)
 
 LogError is Shown {
   fn text(self) -> Text {
@@ -73,7 +76,7 @@ fn LogFile.position(self, mark: Mark) -> Size {
 }
 
 // Finds the mark after an entry by going back from `end`, so older entries cost nothing.
-fn LogFile.find(self, number: Size, end: Mark) -> Mark {
+fn LogFile.find(self, number: EntryNumber, end: Mark) -> Mark {
   if number == @start.number { return @start }
 
   var breaks_left = end.number - number, to = @position(end)
@@ -111,7 +114,7 @@ fn LogFile.each_entry<E>(self, from: Mark, to: Mark, handle: fn(Entry) fails E) 
 }
 
 // Passes on the published entries that are numbered above `after`, or else all of them.
-pub fn each_entry<E>(state: io.Folder, after: Size?, handle: fn(Entry) fails E) {
+pub fn each_entry<E>(state: io.Folder, after: EntryNumber?, handle: fn(Entry) fails E) {
   end = read_published(state)
   if after is some(seen) and seen > end.number { fail LogError.past_end(end.number) }
   if end == beginning { return }

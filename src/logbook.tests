@@ -15,7 +15,7 @@ fn publish_named(names: [Text]) {
   writer.publish()
 }
 
-fn lines_after(after: Size?) -> List<Text> {
+fn lines_after(after: EntryNumber?) -> List<Text> {
   var lines = List<Text>()
   each_entry(state(), after, entry => lines.push("{entry}"))
   lines

@@ -2,6 +2,7 @@
 // backfill apply DATABASE FEED
 // backfill watch DATABASE FEED
 // backfill status DATABASE FEED
+// backfill log DATABASE [--after N]
 //
 // Exits with 1 if something in the feed couldn't be used, and with 2 if it couldn't go on.
 import cli
@@ -11,6 +12,7 @@ import ./applying
 import ./database { Database, DatabaseError }
 import ./feed { Feed }
 import ./index { BatchNumber, Index }
+import ./logbook { EntryNumber, LogError }
 import ./plan { Plan }
 import ./receiving
 import ./status
@@ -22,13 +24,19 @@ type Command =
   | apply(database: cli.File, feed: cli.File)  // take new batches, and make each change that can be
   | watch(database: cli.File, feed: cli.File)  // apply now, and whenever something arrives
   | status(database: cli.File, feed: cli.File)  // list what each missing batch is blocking
+  | log(database: cli.File, Query)  // list what happened to each article
 
 data Init {
   first: BatchNumber = 1,  // the number of the first batch
 }
 
+data Query {
+  after: EntryNumber?,  // only the entries numbered above N
+}
+
 Command is cli.Cli
 Init is cli.Cli { first as "--first N" }
+Query is cli.Cli { after as "--after N" }
 
 // Returns none, and says why, if the index can't be used.
 fn read_index(source: Feed) -> Index? {
@@ -69,6 +77,11 @@ fn show_status(database_path: Path, feed_path: Path) -> u8 {
   exit_code
 }
 
+fn show_log(database_path: Path, query: Query) {
+  state = database.open_state_to_read(database_path)
+  io.with_stdout(add => logbook.each_entry(state, query.after, entry => add("{entry}\n")))
+}
+
 fn run(command: Command) -> u8 {
   match command {
     :init(folder, options) => {
@@ -78,6 +91,10 @@ fn run(command: Command) -> u8 {
     :apply(folder, source) => apply(folder.path(), source.path())
     :watch(folder, source) => watch(folder.path(), source.path())
     :status(folder, source) => show_status(folder.path(), source.path())
+    :log(folder, query) => {
+      show_log(folder.path(), query)
+      0
+    }
   }
 }
 
@@ -87,6 +104,7 @@ fn main() -> u8 {
     message = match e {
       io.Error(fault) => fault.unquoted()
       DatabaseError(fault) => "{fault}"
+      LogError(fault) => "{fault}"
     }
 
     io.report(2, "backfill: {system.unquoted_line(message)}")

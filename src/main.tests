@@ -197,8 +197,8 @@ test "a change goes ahead of a missing batch, or waits for it through a moved fo
     deliver(2, "replace lancet/1 final")
     expect run_apply().exit_code == 0
     expect articles() == "archive/lancet/1=final cell/1=newer"
-    expect database_files().keys().filter(path => path.starts_with("db/state/"))
-      == ["db/state/settled"]
+    expect database_files().keys().filter(path => path.starts_with("db/state/")).sorted()
+      == ["db/state/log", "db/state/published", "db/state/settled"]
     expect run_apply() == CommandResult {}
   })
 }
@@ -721,5 +721,96 @@ test "whichever name on the way to its feed changes, a watcher follows it or sto
       expect watcher.wait_for_exit(5s) == 2
       expect watcher.stderr() == "backfill: site/current/feed: no such file or folder\n"
     }
+  })
+}
+
+// Returns what a `log` with these options prints. It has to succeed.
+fn log_lines(options: Str = "") -> List<Text> {
+  run = run_command("log db {options}")
+  expect run.exit_code == 0 and run.stderr == ""
+  run.stdout.lines().map(line => line)
+}
+
+const early_entries: List<Text> = [
+  "1 batch 1: added cell/1.xml",
+  "2 batch 1: replaced cell/1.xml",
+  "3 batch 1: moved cell/1.xml cell/2.xml",
+  "4 batch 1: skipped replace cell/1.xml: nothing is there",
+  "5 batch 3: withdrawn 'old/a b.xml'",
+  "6 batch 3: withdrawn old/c.xml",
+]
+
+const late_entries: List<Text> = [
+  "7 batch 2: withdrawn lancet/1.xml",
+  "8 batch 3: moved lancet/2.xml archive/lancet/2.xml",
+  "9 batch 3: moved lancet/2020/9.xml archive/lancet/2020/9.xml",
+  "10 batch 3: moved lancet/2020.xml archive/lancet/2020.xml",
+]
+
+// Batches 1 and 3 have been applied to a baseline. Batch 2, which holds a move, is in the feed.
+fn with_early_entries(scene: fn()) {
+  with_database("2 lancet/1.xml\n", () => {
+    for name in ["1", "2", "2020/9", "2020"] { write_file("db/tree/lancet/{name}.xml", "base") }
+    for name in ["a b", "c"] { write_file("db/tree/old/{name}.xml", "base") }
+    deliver(
+      1,
+      "add cell/1.xml a\nadd cell/1.xml b\nmove cell/1.xml cell/2.xml\nreplace cell/1.xml a",
+    )
+    deliver(3, "move lancet archive/lancet\nremove old")
+    expect run_apply().stdout.lines() == [
+      "batch 1: received",
+      "batch 3: received",
+      "batch 1: skipped replace cell/1.xml: nothing is there",
+      "batch 1: 3 applied, 1 skipped, 0 held",
+      "batch 3: 1 applied, 0 skipped, 1 held",
+    ]
+    deliver(2, "remove lancet/1.xml")
+    scene()
+  })
+}
+
+test "the log says what happened to each article, and nothing yet of a held change" with scenarios {
+  with_early_entries(() => {
+    expect log_lines() == early_entries
+    expect run_apply().stdout.lines() == [
+      "batch 2: received",
+      "batch 2: 1 applied, 0 skipped, 0 held",
+      "batch 3: 1 applied, 0 skipped, 0 held",
+    ]
+
+    expect run_apply() == CommandResult {}
+    before = database_files()
+    all = early_entries + late_entries
+    expect log_lines() == all
+    for seen in 0..=10 { expect log_lines("--after {seen}") == all[seen..] }
+    expect database_files() == before
+  })
+}
+
+fn past_end(last: Int) -> CommandResult {
+  CommandResult {
+    exit_code: 2,
+    stderr: "backfill: that's past the last number that the log has given out, which is {last}\n",
+  }
+}
+
+test "a reader can't start past the last number given out" with scenarios {
+  with_database("", () => {
+    expect log_lines(each("", "--after 0")).is_empty()
+    expect run_command("log db --after 1") == past_end(0)
+
+    deliver(1, "add a/1 first")
+    _ = run_apply()
+    expect run_command("log db --after {each(2, Int.max_value())}") == past_end(1)
+    expect run_command("log feed").stderr.contains("feed: not a database")
+  })
+}
+
+test "an entry is one line, whatever a baseline's name contains" with scenarios {
+  with_database("", () => {
+    write_file("db/tree/a/x\n2 batch 1: added y", "base")
+    deliver(1, "remove a")
+    _ = run_apply()
+    expect log_lines() == [`1 batch 1: withdrawn $'a/x\x0a2 batch 1: added y'`]
   })
 }
