@@ -2,6 +2,7 @@
 // late, changes and lies, and batches come in groups, twice or damaged. Like the model, this uses
 // none of the program's code.
 import random
+import ./log_model { Turn }
 import ./model { Edit, any_overlap }
 import ./publisher { batch_files }
 
@@ -188,6 +189,21 @@ pub fn History.tree_now(self) -> List<Text> {
 
 pub fn History.tree_in_order(self) -> List<Text> {
   model.tree_after(@baseline + @batches.flat_map(batch => batch.edits))
+}
+
+// What the log should say of the edits that have had their turn.
+pub fn History.turns_now(self) -> List<Turn> {
+  log_model.turns(
+    @baseline,
+    @batches.flat_map(batch => batch.edits_made().map(step => (batch.number, step))),
+  )
+}
+
+pub fn History.turns_in_order(self) -> List<Turn> {
+  log_model.turns(
+    @baseline,
+    @batches.flat_map(batch => batch.edits.map(step => (batch.number, step))),
+  )
 }
 
 // Returns what `backfill status` should print.

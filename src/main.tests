@@ -6,6 +6,7 @@ import server/scenarios {
   remove_file, run_command, start_command, becomes_true, write_file,
 }
 import ./history { History, Outcome }
+import ./log_model
 import ./model
 import ./publisher { batch_files }
 
@@ -418,12 +419,14 @@ fn outcome_of(run: CommandResult) -> Outcome {
   }
 }
 
-// Applies the feed as it is now, and compares the run and its tree with the plain version's.
+// Applies the feed as it is now, and compares the run, its tree and its log with the plain
+// version's.
 fn apply_and_compare(edit drawn: History) -> Outcome {
   write_feed(drawn)
   outcome = outcome_of(run_apply())
   expect outcome == drawn.apply()
   expect whole_tree() == drawn.tree_now()
+  expect log_model.is_log_of(log_lines(), drawn.turns_now())
   outcome
 }
 
@@ -513,6 +516,21 @@ const swap_done: List<Text> = [
   "x=(folder)",
 ]
 
+const swap_entries: List<Text> = [
+  "1 batch 1: added a/1",
+  "2 batch 1: added b/1",
+  "3 batch 1: added c/1",
+  "4 batch 3: withdrawn c/1",
+  "5 batch 3: added c/2",
+  "6 batch 2: added a/2",
+  "7 batch 3: moved a/1 x/y/1",
+  "8 batch 3: moved a/2 x/y/2",
+  "9 batch 3: moved b/1 a/1",
+  "10 batch 3: moved x/y/1 b/1",
+  "11 batch 3: moved x/y/2 b/2",
+  "12 batch 3: replaced b/1",
+]
+
 test "whatever fails while changes go ahead, the next run finishes the job" with scenarios {
   set_time_limit(300s)
   with_swap_held(() => {
@@ -520,6 +538,7 @@ test "whatever fails while changes go ahead, the next run finishes the job" with
     expect run_apply().exit_code == 0
     power_loss()
     expect whole_tree() == swap_held
+    expect log_lines() == swap_entries[..5]
     expect run_apply() == CommandResult {}
   })
 }
@@ -534,6 +553,7 @@ test "whatever fails while a gap is filled, and in the run after, each change is
     expect run_apply().exit_code == 0
     power_loss()
     expect whole_tree() == swap_done
+    expect log_lines() == swap_entries
     expect run_status() == CommandResult { stdout: "complete through batch 3\n" }
   })
 }
@@ -605,6 +625,7 @@ test "whatever fails in a run on drawn batches, the next one leaves what it shou
     power_loss()
     expect whole_tree() == drawn.tree_now()
     expect run_status().stdout == drawn.status()
+    expect log_model.is_log_of(log_lines(), drawn.turns_now())
 
     finish_history(edit drawn)
     expect whole_tree() == drawn.tree_in_order()
@@ -629,6 +650,7 @@ test "if the feed moves on after a failed run, the tree still ends up as it woul
     power_loss()
     expect whole_tree() == drawn.tree_in_order()
     expect run_status().stdout.lines().size == 1
+    expect log_model.is_log_of(log_lines(), drawn.turns_in_order())
   })
 }
 
@@ -640,8 +662,9 @@ test "two runs at once act as if one ran after the other" with scenarios {
   set_time_limit(300s)
   with_database("1 a\n", () => {
     deliver(2, "move a b\nadd c/1 new\nmove c d")
-    check_concurrent("apply db feed", each("apply db feed", "status db feed"), reads: [
+    check_concurrent("apply db feed", each("apply db feed", "status db feed", "log db"), reads: [
       "status db feed",
+      "log db",
     ])
   })
 }
@@ -665,6 +688,8 @@ test "a watcher applies each batch as it arrives, and lets the status be read" w
     }
 
     expect articles() == "a/2=second b/1=third"
+    expect log_lines("--after 2")
+      == ["3 batch 2: replaced a/1", "4 batch 2: added a/2", "5 batch 3: withdrawn a/1"]
     expect watcher.exit_code() is none
     watcher.signal(:term)
     expect watcher.wait_for_exit(5s) is not none
@@ -812,5 +837,48 @@ test "an entry is one line, whatever a baseline's name contains" with scenarios 
     deliver(1, "remove a")
     _ = run_apply()
     expect log_lines() == [`1 batch 1: withdrawn $'a/x\x0a2 batch 1: added y'`]
+  })
+}
+
+// This asks nothing of the plain version, which could share a mistake in the rules.
+test "a reader that replays each run's entries has exactly the tree's articles" (seed: u64)
+    with scenarios {
+  set_time_limit(120s)
+  with_history(seed, (edit drawn) => {
+    var seen = 0
+    for run in 0..5 {
+      if run < 4 { drawn.publish_more() } else { drawn.publish_all() }
+      write_feed(drawn)
+      before = whole_tree()
+      _ = run_apply()
+      lines = log_lines("--after {seen}")
+      expect log_model.leads_to(before, lines, whole_tree())
+      seen += lines.size
+    }
+  })
+}
+
+test "whatever fails, a printed entry stays, and its change is in the tree for good"
+    with scenarios {
+  set_time_limit(300s)
+  with_database("", () => {
+    write_file("db/tree/old/1", "base")
+    deliver(1, "remove old\nremove old\nadd new/1 first\nreplace never x")
+    deliver(2, "remove never")
+    _ = simulate(() => run_apply())
+    printed = log_lines()
+    power_loss()
+    expect log_lines() == printed
+    expect printed.is_empty() or articles() == "new/1=first"
+
+    expect run_apply().exit_code == 0
+    expect log_lines().starts_with(printed)
+      and log_lines() == [
+        "1 batch 1: withdrawn old/1",
+        "2 batch 1: added new/1",
+        "3 batch 1: skipped replace never: nothing is there",
+        "4 batch 1: skipped remove old: nothing is there",
+        "5 batch 2: skipped remove never: nothing is there",
+      ]
   })
 }

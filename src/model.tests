@@ -22,7 +22,9 @@ pub fn Edit.line(self) -> Text {
 // The line without its file, as the status shows it.
 pub fn Edit.summary(self) -> Text { "{@line().cut(' ').0} {@paths().join(" ")}" }
 
-fn is_inside(path: Str, outer: Str) -> Bool { outer == "." or "{path}/".starts_with("{outer}/") }
+pub fn is_inside(path: Str, outer: Str) -> Bool {
+  outer == "." or "{path}/".starts_with("{outer}/")
+}
 
 pub fn any_overlap(first: [Text], second: [Text]) -> Bool {
   first.any(a => second.any(b => is_inside(a, b) or is_inside(b, a)))
