@@ -15,7 +15,9 @@ pub fn finish_interrupted(edit db: Database) {
     started = db.received.batch(number).started()
     if started.is_empty() { continue }
 
-    finish(edit db, articles, Round { batch: number, positions: started })
+    round = Round { batch: number, positions: started }
+    if not db.had_log(number) { record_remainder(edit db, articles, round) }
+    finish(edit db, articles, round)
     db.save_progress(number)
     Console.print(
       "batch {number}: finished {started.size.with_noun("change", "changes")} of an interrupted run"
@@ -24,6 +26,18 @@ pub fn finish_interrupted(edit db: Database) {
 
   // A run may also have stopped between its last save and publishing.
   db.publish_log()
+}
+
+// The log begins with the tree as an older version left it, so what's still to do needs entries.
+fn record_remainder(edit db: Database, articles: Tree, round: Round) {
+  slots = db.open_slots(round.batch)
+  for at in round.positions {
+    job = db.job(round.batch, at)
+    if articles.has_made(job, slots) { continue }
+    articles.each_event(job.change, event => db.record(round.batch, event))
+  }
+
+  db.save_progress(round.batch)
 }
 
 pub fn apply_ready(edit db: Database, rounds: [Round]) {

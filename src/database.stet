@@ -65,6 +65,7 @@ pub type Database {
   lock: io.Lock,
   pub readonly received: Backlog,
   log: logbook.Writer,
+  log_ends: Map<Int, Mark>,  // what was saved with each batch's progress, when this run began
 }
 
 // Waits until no other run is using the database.
@@ -80,7 +81,7 @@ pub fn Database.open(path: Path) -> Database {
   top.sync_all(folders)
 
   log = logbook.Writer(top.subfolder("state"), log_ends.values())
-  database = Database { top, lock, received, log }
+  database = Database { top, lock, received, log, log_ends }
   database.remove_leftovers()
   database
 }
@@ -185,7 +186,10 @@ pub fn Database.mark(edit self, number: Int, at: Size, progress: Progress) {
   @received.mark(number, at, progress)
 }
 
-// So does this.
+// Returns false if the changes that this run found started were begun by a version with no log.
+pub fn Database.had_log(self, number: Int) -> Bool { @log_ends.has(number) }
+
+// Like a change's progress, an entry lasts only once `save_progress` has been called.
 pub fn Database.record(edit self, number: Int, take event: Event) { @log.add(number, event) }
 
 pub fn Database.save_progress(edit self, number: Int) {

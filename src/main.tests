@@ -1,10 +1,12 @@
 // These tests run the real main on a simulated machine.
+import bytes { Bytes }
 import file_details
 import random
 import server/scenarios {
   CommandResult, check_all_or_nothing, check_concurrent, power_loss, main_host, read_file,
   remove_file, run_command, start_command, becomes_true, write_file,
 }
+import ./backlog { Progress }
 import ./history { History, Outcome }
 import ./log_model
 import ./model
@@ -880,5 +882,57 @@ test "whatever fails, a printed entry stays, and its change is in the tree for g
         "4 batch 1: skipped remove old: nothing is there",
         "5 batch 2: skipped remove never: nothing is there",
       ]
+  })
+}
+
+// A batch's progress, as it was saved before there was a log.
+data OldProgress { progress: List<Progress> }
+
+OldProgress is Bytes { is_saved = true }
+
+// An older version has made batch 2's first change, and was killed after two of the next five.
+fn with_old_database(scene: fn()) {
+  with_database("", () => {
+    deliver(2, "add done x\nadd made x\nremove gone\nadd new y\nadd kept z\nmove a b\nremove held")
+    _ = run_apply()
+    main_host().run_function(() => {
+      {
+        top = io.Folder.open_to_edit("db")
+        top.make_folders("tree/a")
+        for name in ["kept", "held", "a/1"] { top.save("tree/{name}", "base") }
+        top.rename("state/batches/2/0", "tree/done")
+        top.rename("state/batches/2/1", "tree/made")
+        top.save("state/batches/2/2", "base")
+        top.save("state/batches/2/progress", bytes.encode(OldProgress {
+          progress: [:done, :started, :started, :started, :started, :started, :pending],
+        }))
+      } catch e {
+        panic("it can't be set up: {e}")
+      }
+    })
+
+    write_file("feed/index", "1 held\n")
+    scene()
+  })
+}
+
+test "whatever fails, an older database's log has just what changed since it was left"
+    with scenarios {
+  set_time_limit(300s)
+  with_old_database(() => {
+    before = whole_tree()
+    expect log_lines("--after 0").is_empty()
+    _ = simulate(() => run_apply())
+
+    deliver(1, "")
+    expect run_apply().exit_code == 0
+    power_loss()
+    expect log_model.leads_to(before, log_lines(), whole_tree())
+    expect log_lines() == [
+      "1 batch 2: added new",
+      "2 batch 2: replaced kept",
+      "3 batch 2: moved a/1 b/1",
+      "4 batch 2: withdrawn held",
+    ]
   })
 }

@@ -80,7 +80,7 @@ pub fn Tree.carry_out(self, jobs: [Job], slots: io.Folder) {
 
   var altered = Set<Branch>()
   for job in jobs {
-    @rename(job, slots)
+    if not @has_made(job, slots) { @rename(job, slots) }
     altered.add(parent(job.change.target()))
     altered.add(parent(job.change.path))
   }
@@ -104,15 +104,20 @@ fn Tree.make_target_folders(self, jobs: [Job]) {
   @top.sync_all(above.map(folder => branches.path(folder)))
 }
 
-// If the source is gone, then an earlier call made this rename.
+// Returns whether a change that had started has reached the tree, in which case its source is gone.
+pub fn Tree.has_made(self, job: Job, slots: io.Folder) -> Bool {
+  match job.change.action {
+    :add(_) | :replace(_) => not slots.exists(job.slot)
+    :move(_) | :remove => not @top.exists(branches.path(job.change.path))
+  }
+}
+
 fn Tree.rename(self, job: Job, slots: io.Folder) {
   path = branches.path(job.change.path)
   match job.change.action {
-    :add(_) | :replace(_) => if slots.exists(job.slot) {
-      slots.rename(job.slot, path, durable: false, into: @top)
-    }
-    :move(to) => if @top.exists(path) { @top.rename(path, branches.path(to), durable: false) }
-    :remove => if @top.exists(path) { @top.rename(path, job.slot, durable: false, into: slots) }
+    :add(_) | :replace(_) => slots.rename(job.slot, path, durable: false, into: @top)
+    :move(to) => @top.rename(path, branches.path(to), durable: false)
+    :remove => @top.rename(path, job.slot, durable: false, into: slots)
   }
 }
 
