@@ -20,6 +20,14 @@ pub spec fn leads_down(branch: [Text]) -> Bool {
 pub fn parse(path: Str) -> Branch? {
   claim if result is some(branch) { leads_down(branch) }
 
+  branch = try parse_any(path)
+  if branch.all(name => is_fit_for_feed(name)) { branch } else { none }
+}
+
+// The same, but it also takes the names that only a baseline can have.
+pub fn parse_any(path: Str) -> Branch? {
+  claim if result is some(branch) { leads_down(branch) }
+
   var branch = Branch()
   if path == "." { return branch }
 
@@ -35,10 +43,11 @@ pub fn parse(path: Str) -> Branch? {
 }
 
 fn is_name(name: Str) -> Bool {
-  1 <= system.raw_name_bytes(name).size <= max_name_bytes
-    and name != "."
-    and name != ".."
-    and not name.has('/')
+  name != "" and name != "." and name != ".." and not name.has('/')
+}
+
+fn is_fit_for_feed(name: Str) -> Bool {
+  system.raw_name_bytes(name).size <= max_name_bytes
     and name.bytes.all(byte => byte >= ' ' and byte != 0x7f)
 }
 

@@ -23,3 +23,12 @@ Event is Shown {
     }
   }
 }
+
+// Returns whether one of the event's paths is at or below the branch.
+pub fn Event.touches(self, branch: Branch) -> Bool {
+  match self {
+    :added(path) | :replaced(path) | :withdrawn(path) => path.starts_with(branch)
+    :moved(from, to) => from.starts_with(branch) or to.starts_with(branch)
+    :skipped(change, _) => change.path.starts_with(branch) or change.target().starts_with(branch)
+  }
+}

@@ -2,13 +2,14 @@
 // backfill apply DATABASE FEED
 // backfill watch DATABASE FEED
 // backfill status DATABASE FEED
-// backfill log DATABASE [--after N]
+// backfill log DATABASE [--after N] [--path PATH]
 //
 // Exits with 1 if something in the feed couldn't be used, and with 2 if it couldn't go on.
 import cli
 import io
 import system
 import ./applying
+import ./branches
 import ./database { Database, DatabaseError }
 import ./feed { Feed }
 import ./index { BatchNumber, Index }
@@ -32,11 +33,12 @@ data Init {
 
 data Query {
   after: EntryNumber?,  // only the entries numbered above N
+  path: cli.AnyText?,   // only those with a path at or below PATH
 }
 
 Command is cli.Cli
 Init is cli.Cli { first as "--first N" }
-Query is cli.Cli { after as "--after N" }
+Query is cli.Cli { after as "--after N", path as "--path PATH" }
 
 // Returns none, and says why, if the index can't be used.
 fn read_index(source: Feed) -> Index? {
@@ -77,9 +79,17 @@ fn show_status(database_path: Path, feed_path: Path) -> u8 {
   exit_code
 }
 
-fn show_log(database_path: Path, query: Query) {
+fn show_log(database_path: Path, query: Query) -> u8 {
+  branch = branches.parse_any(query.path?.text() else ".") else return cli.report(
+    cli.invalid("backfill", "--path has to be a path in the tree, such as a/b")
+  )
+
   state = database.open_state_to_read(database_path)
-  io.with_stdout(add => logbook.each_entry(state, query.after, entry => add("{entry}\n")))
+  io.with_stdout(add => logbook.each_entry(state, query.after, entry => {
+    if entry.event.touches(branch) { add("{entry}\n") }
+  }))
+
+  0
 }
 
 fn run(command: Command) -> u8 {
@@ -91,10 +101,7 @@ fn run(command: Command) -> u8 {
     :apply(folder, source) => apply(folder.path(), source.path())
     :watch(folder, source) => watch(folder.path(), source.path())
     :status(folder, source) => show_status(folder.path(), source.path())
-    :log(folder, query) => {
-      show_log(folder.path(), query)
-      0
-    }
+    :log(folder, query) => show_log(folder.path(), query)
   }
 }
 

@@ -936,3 +936,31 @@ test "whatever fails, an older database's log has just what changed since it was
     ]
   })
 }
+
+fn numbers_for(options: Str) -> Text { log_lines(options).map(line => line.cut(' ').0).join(" ") }
+
+test "a path picks the entries at or below it, under their own numbers" with scenarios {
+  with_early_entries(() => {
+    deliver(4, "move lancet/1.xml -x\nadd cell/2.xml/below lancet")
+    _ = run_apply()
+    expect log_lines("--path archive/lancet/2020") == [late_entries[2]]
+    expect numbers_for("--path lancet/2020/") == "9"
+    expect numbers_for("--path lancet") == "7 8 9 10 11"
+    expect numbers_for("--path lancet --after 9") == "10 11"
+    expect numbers_for("--path cell/1.xml") == "1 2 3 4"
+    expect numbers_for("--path cell/2.xml") == "3 12"
+    expect numbers_for("--path 'old/a b.xml'") == "5"
+    expect numbers_for("--path -x") == "11"
+    expect log_lines("--path {each("lance", "old/c.xml/below", "2020")}").is_empty()
+    expect log_lines("--path .") == log_lines()
+  })
+}
+
+test "a path that can't be in the tree is refused" with scenarios {
+  with_database("", () => {
+    expect run_command("log db --path={each("", "/a", "a//b", "./a", "a/../b")}") == CommandResult {
+      exit_code: 2,
+      stderr: "backfill: --path has to be a path in the tree, such as a/b (see --help)\n",
+    }
+  })
+}

@@ -33,6 +33,20 @@ printf '%s\n' "add 'The BMJ/$odd' 'back\\slash'" 'add lancet/1 new' | publish 1
 "$PROGRAM" apply db feed
 test "$(cat "db/tree/The BMJ/$odd")" = odd
 
+echo "The log picks a baseline's odd name by its plain spelling, and prints it on one line."
+mkdir -p logged/feed logged/db/tree/old
+(
+  cd logged
+  name=$(printf '%s\n%s' "$odd" "it's")
+  touch "db/tree/old/$name"
+  ln -s .. db/tree/old/link
+  "$PROGRAM" init db
+  echo 'remove old' | publish 1
+  "$PROGRAM" apply db feed
+  test "$("$PROGRAM" log db --path "old/$name")" = "1 batch 1: withdrawn \$'old/caf\\xe9\\x0ait\\x27s'"
+  test "$("$PROGRAM" log db --after 1)" = '2 batch 1: withdrawn old/link'
+)
+
 echo "A name is the same if a quote splits one of its characters."
 mkdir -p split/feed
 (
