@@ -14,7 +14,7 @@ import ./branches { Branch }
 import ./changes { Change }
 import ./events { Event }
 import ./index { BatchNumber }
-import ./logbook { Mark }
+import ./logbook { EntryNumber, Mark }
 import ./tree { Job, Tree }
 
 pub const tree_name = "tree"
@@ -98,6 +98,14 @@ pub fn read_backlog(path: Path) -> Backlog {
 pub fn open_state_to_read(path: Path) -> io.Folder {
   check_made(path)
   io.Folder.open_to_read(path).subfolder("state")
+}
+
+// Waits until no other run is changing the database.
+pub fn trim_log(path: Path, through: EntryNumber) {
+  check_made(path)
+  top = io.Folder.open_to_edit(path)
+  _lock = top.lock()
+  logbook.trim(top.subfolder("state"), through)
 }
 
 // `create` saves this file last.

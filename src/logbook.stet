@@ -25,7 +25,8 @@ Entry is Shown {
   fn text(self) -> Text { "{@number} batch {@batch}: {@event}" }
 }
 
-// The place just after an entry. `offset` counts the bytes of all the entries up to there.
+// The place just after an entry. `offset` counts the bytes of all the entries up to there, even
+// those that have been trimmed, so a saved mark stays right.
 pub data Mark { number: EntryNumber, offset: Size }
 
 pub Mark is Bytes { is_saved = true }
@@ -37,12 +38,13 @@ fn later(a: Mark, b: Mark) -> Mark {
   if b.number > a.number { b } else { a }
 }
 
-pub type LogError = past_end(last: EntryNumber) | damaged(Text)
+pub type LogError = past_end(last: EntryNumber) | trimmed(through: EntryNumber) | damaged(Text)
 
 LogError is Shown {
   fn text(self) -> Text {
     match self {
       :past_end(last) => "that's past the last number that the log has given out, which is {last}"
+      :trimmed(through) => "the log was trimmed through entry {through}"
       :damaged(name) => "{name}: damaged"
     }
   }
@@ -113,16 +115,47 @@ fn LogFile.each_entry<E>(self, from: Mark, to: Mark, handle: fn(Entry) fails E) 
   if last != to.number { fail @damage() }
 }
 
-// Passes on the published entries that are numbered above `after`, or else all of them.
-pub fn each_entry<E>(state: io.Folder, after: EntryNumber?, handle: fn(Entry) fails E) {
-  end = read_published(state)
-  if after is some(seen) and seen > end.number { fail LogError.past_end(end.number) }
-  if end == beginning { return }
-  log = LogFile(state.open(log_name))
+// Returns the log and its published mark, as they both were at one moment, or none if no number has
+// been given out. A trim puts a new file in the log's place, so the open one stays as it is.
+fn open_published(state: io.Folder) -> (LogFile, Mark)? {
+  if read_published(state) == beginning { return none }
 
-  // A run may have saved what was just read, and not yet made it safe from a power cut.
-  state.sync()
-  log.each_entry(log.find(after else log.start.number, end), end, handle)
+  loop {
+    log = LogFile(state.open(log_name))
+    end = read_published(state)
+    if state.stat(log_name) is some(current) and current.is_same_file(log.file.stat()) {
+      // A run may have saved what was just read, and not yet made it safe from a power cut.
+      state.sync()
+      return (log, end)
+    }
+  }
+}
+
+// Passes on the published entries that are numbered above `after`, or else all that are kept.
+pub fn each_entry<E>(state: io.Folder, after: EntryNumber?, handle: fn(Entry) fails E) {
+  (log, end) = open_published(state) else return check_given_out(after else 0, beginning)
+  seen = after else log.start.number
+  check_given_out(seen, end)
+  if seen < log.start.number { fail LogError.trimmed(log.start.number) }
+  log.each_entry(log.find(seen, end), end, handle)
+}
+
+fn check_given_out(number: EntryNumber, published: Mark) {
+  if number > published.number { fail LogError.past_end(published.number) }
+}
+
+// Forgets the entries up to and including `through`, for a run that has the database's lock.
+pub fn trim(state: io.Folder, through: EntryNumber) {
+  (log, end) = open_published(state) else return check_given_out(through, beginning)
+  check_given_out(through, end)
+  if through <= log.start.number { return }
+
+  // The copy goes past `end`, since an interrupted run's entries have yet to be published.
+  start = log.find(through, end)
+  state.save_with(log_name, add => {
+    add(heading(start))
+    log.file.read_with(at: log.position(start), piece => add(piece))
+  })
 }
 
 // Adds entries, for a run that has the database's lock.

@@ -78,3 +78,42 @@ test "numbers aren't used again if one of the log's files is lost" {
   state().remove(each("log", "published"))
   expect publish_named(["b"]) fails io.Error { reason: :missing, .. }
 }
+
+type Step = publish(count: u8) | promise(count: u8) | lose(count: u8) | trim(u8)
+
+test "through any runs and trims, a reader gets what's after its number, or is told why not" (
+  steps: List<Step>,
+) {
+  var names = List<Text>(), promised = List<Mark>(), last = 0, trimmed = 0
+  for at, step in steps.first_items(8) {
+    match step {
+      :publish(count) | :promise(count) | :lose(count) => {
+        added = List.filled_by(count % 4, i => "{at}.{i}")
+        var writer = Writer(state(), promised)
+        add_named(edit writer, added)
+        mark = writer.sync()
+        if step is not :lose(_) {
+          names.extend(added)
+          promised.push(mark)
+        }
+
+        if step is :publish(_) {
+          writer.publish()
+          last = names.size
+        }
+      }
+      :trim(drawn) => {
+        through = Int(drawn) % (last + 1)
+        expect trim(state(), last + 1) fails LogError.past_end(last)
+        trim(state(), through)
+        trimmed = max(trimmed, through)
+      }
+    }
+
+    lines = List.filled_by(last, i => "{i + 1} batch 1: added {names[i]}")
+    expect lines_after(none) == lines[trimmed..]
+    for seen in 0..trimmed { expect lines_after(seen) fails LogError.trimmed(trimmed) }
+    for seen in trimmed..=last { expect lines_after(seen) == lines[seen..] }
+    expect lines_after(last + 1) fails LogError.past_end(last)
+  }
+}

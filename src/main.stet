@@ -3,6 +3,7 @@
 // backfill watch DATABASE FEED
 // backfill status DATABASE FEED
 // backfill log DATABASE [--after N] [--path PATH]
+// backfill trim DATABASE N
 //
 // Exits with 1 if something in the feed couldn't be used, and with 2 if it couldn't go on.
 import cli
@@ -26,6 +27,7 @@ type Command =
   | watch(database: cli.File, feed: cli.File)  // apply now, and whenever something arrives
   | status(database: cli.File, feed: cli.File)  // list what each missing batch is blocking
   | log(database: cli.File, Query)  // list what happened to each article
+  | trim(database: cli.File, n: EntryNumber)  // forget the log's entries through N
 
 data Init {
   first: BatchNumber = 1,  // the number of the first batch
@@ -102,6 +104,10 @@ fn run(command: Command) -> u8 {
     :watch(folder, source) => watch(folder.path(), source.path())
     :status(folder, source) => show_status(folder.path(), source.path())
     :log(folder, query) => show_log(folder.path(), query)
+    :trim(folder, through) => {
+      database.trim_log(folder.path(), through)
+      0
+    }
   }
 }
 

@@ -6,6 +6,7 @@ import server/scenarios {
   CommandResult, check_all_or_nothing, check_concurrent, power_loss, main_host, read_file,
   remove_file, run_command, start_command, becomes_true, write_file,
 }
+import tasks
 import ./backlog { Progress }
 import ./history { History, Outcome }
 import ./log_model
@@ -962,5 +963,87 @@ test "a path that can't be in the tree is refused" with scenarios {
       exit_code: 2,
       stderr: "backfill: --path has to be a path in the tree, such as a/b (see --help)\n",
     }
+  })
+}
+
+fn trimmed_through(number: Int) -> CommandResult {
+  CommandResult { exit_code: 2, stderr: "backfill: the log was trimmed through entry {number}\n" }
+}
+
+test "a trim forgets entries, and a reader that needs one is told" with scenarios {
+  with_early_entries(() => {
+    _ = run_apply()
+    expect run_command("trim db 6") == CommandResult {}
+    expect log_lines(each("", "--after 6")) == late_entries
+    expect log_lines("--path archive/lancet/2020") == [late_entries[2]]
+    expect run_command("log db --after 5") == trimmed_through(6)
+    expect run_command("log db --after 0 --path elsewhere") == trimmed_through(6)
+
+    before = database_files()
+    expect not before.any((_, contents) => contents.contains("c.xml"))
+    for through in [0, 5, 6] { expect run_command("trim db {through}") == CommandResult {} }
+    expect run_command("trim db 11") == past_end(10)
+    expect database_files() == before
+  })
+}
+
+test "numbers go on from where they were, even if all the entries were trimmed" with scenarios {
+  with_early_entries(() => {
+    expect run_command("trim db 6") == CommandResult {}
+    expect log_lines(each("", "--after 6")).is_empty()
+    _ = run_apply()
+    expect log_lines() == late_entries
+  })
+}
+
+test "a log is trimmed whole or not at all" with scenarios {
+  set_time_limit(120s)
+  with_early_entries(() => check_all_or_nothing("trim db 4", reads: ["log db", "log db --after 3"]))
+}
+
+test "a trim after a failed run loses none of the entries that were still to come" with scenarios {
+  set_time_limit(300s)
+  with_early_entries(() => {
+    _ = simulate(() => run_apply())
+    expect run_command("trim db 5") == CommandResult {}
+    power_loss()
+    expect run_apply().exit_code == 0
+    expect log_lines() == early_entries[5..] + late_entries
+  })
+}
+
+test "a trim beside another run acts as if one ran after the other" with scenarios {
+  set_time_limit(300s)
+  with_early_entries(() => {
+    other = each("apply db feed", "log db", "log db --after 2", "trim db 5")
+    (first, second) = each(("trim db 4", other), (other, "trim db 4"))
+    check_concurrent(first, second, reads: ["log db"])
+  })
+}
+
+test "whatever fails beside two runs and a trim, a reader gets each entry once or is told"
+    with scenarios {
+  set_time_limit(300s)
+  with_early_entries(() => {
+    all = early_entries + late_entries
+    commands: List<Text> = ["apply db feed", "log db --after 6", "trim db 7", "apply db feed"]
+    runs = simulate(() => tasks.map_index(commands.size, at => run_command(commands[at])))
+    printed = runs[1].stdout.lines().map(line => "{line}")
+    expect late_entries.starts_with(printed)
+
+    power_loss()
+    expect run_apply().exit_code == 0
+    rest = run_command("log db --after {6 + printed.size}")
+    if log_lines() == all {
+      expect runs[2].exit_code != 0
+    } else {
+      expect log_lines() == all[7..]
+      if printed.is_empty() {
+        expect rest == trimmed_through(7)
+        return
+      }
+    }
+
+    expect printed + rest.stdout.lines().map(line => "{line}") == late_entries
   })
 }
