@@ -1,8 +1,8 @@
 #!/usr/bin/env python3
 """Delivers many changes out of order to the built program, $PROGRAM, and kills it now and then.
 
-The tree has to end up as a plain in-order run over nested dictionaries makes it. Pass a number of
-batches to try another size.
+The tree has to end up as a plain in-order run over nested dictionaries makes it, and so does a
+reader that follows the log between the kills. Pass a number of batches to try another size.
 """
 import hashlib
 import os
@@ -74,6 +74,30 @@ def run(command):
     return output
 
 
+followed, last_seen = {}, 0
+
+
+def follow_log():
+    """Replays the new entries on {path: the batch that wrote it}, and trims them."""
+    global last_seen
+    command = [PROGRAM, "log", "db", "--after", str(last_seen)]
+    for line in subprocess.check_output(command, text=True).splitlines():
+        number, _, batch, event, path, *rest = line.split()
+        last_seen += 1
+        assert int(number) == last_seen
+        if event == "skipped":
+            continue
+        assert (path in followed) == (event != "added"), line
+        if event == "moved":
+            assert rest[0] not in followed, line
+            followed[rest[0]] = followed.pop(path)
+        elif event == "withdrawn":
+            del followed[path]
+        else:
+            followed[path] = batch.rstrip(":")
+    subprocess.check_call([PROGRAM, "trim", "db", str(last_seen)])
+
+
 def apply_with_kills():
     """Sends each run SIGKILL a little later than the last, until one has time to finish."""
     kills, seconds = 0, 0.01
@@ -85,6 +109,7 @@ def apply_with_kills():
             return
         except subprocess.TimeoutExpired:
             kills, seconds = kills + 1, seconds * 1.3
+            follow_log()
 
 
 expected = {}
@@ -117,5 +142,11 @@ found = {
     for journal in os.listdir("db/tree")
 }
 assert found == expected
+follow_log()
+assert followed == {
+    f"{journal}/{name}": contents.split(".")[0]
+    for journal, articles in found.items()
+    for name, contents in articles.items()
+}
 assert os.listdir("db/state/batches") == []
 print(f"{sum(map(len, found.values()))} articles are as expected")
