@@ -10,8 +10,15 @@ import ./plan { Round }
 import ./tree { Tree }
 
 pub fn finish_interrupted(edit db: Database) {
+  claim if succeeds { db.received.is_at_rest() }
+
   articles = db.open_tree()
-  for number in db.received.open.keys() {
+  numbers = db.received.open.keys()
+  for turn, number in numbers {
+    invariant every other: Int, at: Size {
+      if db.received.progress_at(other, at) == :started { numbers[turn..].has(other) }
+    }
+
     started = db.received.batch(number).started()
     if started.is_empty() { continue }
 
@@ -42,10 +49,11 @@ fn record_remainder(edit db: Database, articles: Tree, round: Round) {
 
 pub fn apply_ready(edit db: Database, rounds: [Round]) {
   proved require every round in rounds { round.is_independent(db.received) }
+  proved require db.received.is_at_rest()
 
   articles = db.open_tree()
   for batch_rounds in rounds.chunks_by(round => round.batch) {
-    invariant has_same_changes(db.received, old db.received)
+    invariant has_same_changes(db.received, old db.received) and db.received.is_at_rest()
 
     number = batch_rounds[0].batch
     var applied = 0, skipped = 0
@@ -68,8 +76,9 @@ spec fn has_same_changes(a: Backlog, b: Backlog) -> Bool {
 
 // Returns how many of the changes took effect. Its save also records that the round before is done.
 fn make_round(edit db: Database, articles: Tree, round: Round) -> Int {
-  proved require round.is_independent(db.received)
+  proved require round.is_independent(db.received) and db.received.is_at_rest()
   claim has_same_changes(db.received, old db.received)
+  claim if succeeds { db.received.is_at_rest() }
 
   // The tree is never touched until the round has been saved.
   claim before Tree.carry_out(_, _, _) { Database.save_progress returned _ }
@@ -91,6 +100,12 @@ fn make_round(edit db: Database, articles: Tree, round: Round) -> Int {
     invariant every earlier in started {
       round.positions[..turn].has(earlier)
         and db.received.progress_at(round.batch, earlier) == :started
+    }
+
+    invariant every number: Int, other: Size {
+      if db.received.progress_at(number, other) == :started {
+        number == round.batch and started.has(other)
+      }
     }
 
     invariant Round { batch: round.batch, positions: started }.is_independent(old db.received)
@@ -122,6 +137,10 @@ fn make_round(edit db: Database, articles: Tree, round: Round) -> Int {
 
 fn finish(edit db: Database, articles: Tree, round: Round) {
   claim has_same_changes(db.received, old db.received)
+  claim if succeeds { has_finished(old db.received, db.received, round) }
+
+  // A change is done only once it's in the tree for good.
+  claim before Database.mark(_, _, _, _) { Tree.carry_out returned _ }
 
   jobs = round.positions.map(at => db.job(round.batch, at))
   slots = db.open_slots(round.batch)
@@ -131,5 +150,24 @@ fn finish(edit db: Database, articles: Tree, round: Round) {
     if job.change.action is :remove { slots.remove_tree(job.slot, durable: false) }
   }
 
-  for at in round.positions { db.mark(round.batch, at, :done) }
+  for turn, at in round.positions {
+    invariant has_finished(old db.received, db.received, Round {
+      batch: round.batch,
+      positions: round.positions[..turn],
+    })
+
+    db.mark(round.batch, at, :done)
+  }
+}
+
+// The round's changes are done, and no other has moved on.
+spec fn has_finished(before: Backlog, after: Backlog, round: Round) -> Bool {
+  every number: Int, at: Size {
+    after.progress_at(number, at)
+      == if number == round.batch and round.positions.has(at) {
+        :done
+      } else {
+        before.progress_at(number, at)
+      }
+  }
 }

@@ -22,6 +22,8 @@ pub fn Batch.new(fingerprint: Digest, take changes: List<Change>) -> Batch {
 pub fn Batch.unfinished(self) -> Int { @progress.count(progress => progress != :done) }
 
 pub fn Batch.started(self) -> List<Size> {
+  claim every at: Size { result.has(at) == (@progress.get(at) == :started) }
+
   var positions = List<Size>()
   for at, progress in @progress {
     if progress is :started { positions.push(at) }
@@ -67,6 +69,11 @@ pub spec fn Backlog.progress_at(self, number: Int, at: Int) -> Progress? {
   (try @open.get(number)).progress.get(at)
 }
 
+// No change is halfway, so all that have had their turn are in the tree for good.
+pub spec fn Backlog.is_at_rest(self) -> Bool {
+  every number: Int, at: Size { @progress_at(number, at) != :started }
+}
+
 pub fn Backlog.batch(self, number: Int) -> read Batch {
   @open.get(number) else panic("only open batches are looked up")
 }
@@ -83,6 +90,7 @@ pub fn Backlog.add(edit self, number: BatchNumber, take batch: Batch) {
   proved require @lacks(number)
   claim @fingerprint_of(number) == (old batch).fingerprint
   claim every other: Int { other == number or @lacks(other) == (old self).lacks(other) }
+  claim if (old self).is_at_rest() and not (old batch).progress.has(:started) { @is_at_rest() }
 
   _ = @open.put(number, batch)
 }

@@ -156,6 +156,9 @@ pub fn Database.store<E>(
   proved require every change in batch.changes { change.is_well_formed() }
   claim if succeeds { @received.fingerprint_of(number) == (old batch).fingerprint }
   claim if fails { identical(@received, old @received) }
+  claim if (old @received).is_at_rest() and not (old batch).progress.has(:started) {
+    @received.is_at_rest()
+  }
 
   // The rename is what makes the batch count as received, so all of it is on the disk by then.
   claim before io.Folder.rename(_, _, _, _, _) { io.Folder.sync_tree returned _ }
@@ -201,13 +204,24 @@ pub fn Database.had_log(self, number: Int) -> Bool { @log_ends.has(number) }
 pub fn Database.record(edit self, number: Int, take event: Event) { @log.add(number, event) }
 
 pub fn Database.save_progress(edit self, number: Int) {
+  // A change's turn never lasts unless its entries do.
+  claim before save_progress_file(_, _, _) { logbook.Writer.sync returned _ }
+
   log_end = @log.sync()
   saved = SavedProgress { progress: @received.batch(number).progress, log_end }
-  @top.save("{batch_path(number)}/progress", bytes.encode(saved))
+  save_progress_file(@top, number, saved)
 }
 
-// Lets readers see the entries that were saved. No change may be left started.
-pub fn Database.publish_log(edit self) { @log.publish() }
+fn save_progress_file(top: io.Folder, number: Int, saved: SavedProgress) {
+  top.save("{batch_path(number)}/progress", bytes.encode(saved))
+}
+
+// Lets readers see the entries that were saved.
+pub fn Database.publish_log(edit self) {
+  proved require @received.is_at_rest()
+
+  @log.publish()
+}
 
 // Opens the folder that has a slot for each of a batch's changes.
 pub fn Database.open_slots(self, number: Int) -> io.Folder { @top.subfolder(batch_path(number)) }

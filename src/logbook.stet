@@ -133,6 +133,11 @@ fn open_published(state: io.Folder) -> (LogFile, Mark)? {
 
 // Passes on the published entries that are numbered above `after`, or else all that are kept.
 pub fn each_entry<E>(state: io.Folder, after: EntryNumber?, handle: fn(Entry) fails E) {
+  // A reader starts right after its own number or not at all, so a trim can't make it skip any.
+  claim before LogFile.each_entry(log, from, to, _) {
+    from.number == (after else log.start.number) and log.start.number <= from.number <= to.number
+  }
+
   (log, end) = open_published(state) else return check_given_out(after else 0, beginning)
   seen = after else log.start.number
   check_given_out(seen, end)
@@ -167,6 +172,10 @@ pub type Writer {
   unwritten: Text = "",
   file: io.File? = none,
 }
+  claim @published.number <= @synced.number <= @end.number
+
+  // A number that has been given out is never taken back.
+  claim every method { @published.number >= old @published.number }
 
 // `promised` are marks that `sync` gave to earlier runs, and that those went on to rely on. Any
 // entry after them all is forgotten, unless it was published.
@@ -178,6 +187,8 @@ pub fn Writer.new(take state: io.Folder, promised: [Mark]) -> Writer {
 }
 
 pub fn Writer.add(edit self, batch: Int, take event: Event) {
+  claim @end.number == old @end.number + 1
+
   number = @end.number + 1
   line = "{json.encode(Entry { number, batch, event })}\n"
   @unwritten.add(line)
@@ -208,6 +219,9 @@ fn open_at(state: io.Folder, end: Mark) -> io.File {
 
 // Makes the entries so far safe from a power cut, and returns the mark after them.
 pub fn Writer.sync(edit self) -> Mark {
+  claim if succeeds { result == @end and @end == old @end }
+  claim if @synced != old @synced { io.File.sync returned _ }
+
   if @synced != @end {
     @write()
     (@file else panic("it has just been written")).sync()

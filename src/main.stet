@@ -82,6 +82,10 @@ fn show_status(database_path: Path, feed_path: Path) -> u8 {
 }
 
 fn show_log(database_path: Path, query: Query) -> u8 {
+  // A reader changes no file, and holds no lock that a run could wait for.
+  claim never uses files except [files.read, io.Folder.sync]
+  claim io.Folder.lock never called and io.File.lock never called
+
   branch = branches.parse_any(query.path?.text() else ".") else return cli.report(
     cli.invalid("backfill", "--path has to be a path in the tree, such as a/b")
   )

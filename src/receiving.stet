@@ -20,8 +20,12 @@ Refusal is Shown {
 
 // Returns false if any batch couldn't be taken. That doesn't stop the others.
 pub fn receive_all(edit db: Database, source: Feed) -> Bool {
+  claim if (old db).received.is_at_rest() { db.received.is_at_rest() }
+
   var took_all = true
   for (number, name) in source.list_batches() {
+    invariant if (old db).received.is_at_rest() { db.received.is_at_rest() }
+
     if number < db.received.settled.first { continue }
     receive(edit db, source, number, name) catch e {
       match e {
@@ -57,6 +61,8 @@ fn receive(edit db: Database, source: Feed, number: BatchNumber, name: Str) {
   claim if (old db).received.fingerprint_of(number) is not none {
     Database.store never called and identical(db.received, (old db).received)
   }
+
+  claim if (old db).received.is_at_rest() { db.received.is_at_rest() }
 
   delivery = source.open_batch(name)
   if db.received.fingerprint_of(number) is some(known) {
