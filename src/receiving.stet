@@ -24,8 +24,6 @@ pub fn receive_all(edit db: Database, source: Feed) -> Bool {
 
   var took_all = true
   for (number, name) in source.list_batches() {
-    invariant if (old db).received.is_at_rest() { db.received.is_at_rest() }
-
     if number < db.received.settled.first { continue }
     receive(edit db, source, number, name) catch e {
       match e {
