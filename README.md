@@ -8,6 +8,9 @@ are held, and released as the gaps fill.
     backfill apply DATABASE FEED        take new batches, and make each change that can be
     backfill watch DATABASE FEED        apply now, and whenever something arrives
     backfill status DATABASE FEED       list what each missing batch is blocking
+    backfill log DATABASE [--after N] [--path PATH]
+                                        list what happened to each article
+    backfill trim DATABASE N            forget the log's entries through N
 
 It exits with 0 even if changes are held, with 1 if a batch or the index couldn't be used, and with 2
 if it couldn't go on. It's safe to kill at any time. Build it with `stet build -o tmp/backfill`.
@@ -88,6 +91,34 @@ To start from a baseline, put it in DATABASE/tree before `init`. After that, oth
 tree. Keep the database on one file system, which tells upper case from lower. `watch` uses inotify,
 so for a feed that another machine writes over NFS, run `apply` on a timer.
 
+## The log
+`apply` and `watch` keep a log, so that a search index can follow the tree without scanning it. After
+the example above, `backfill log db` prints:
+
+```text
+1 batch 1: added lancet/1.xml
+2 batch 3: added cell/1.xml
+3 batch 2: withdrawn lancet/1.xml
+4 batch 3: added archive/lancet/2.xml
+```
+An entry is `added PATH`, `replaced PATH`, `moved FROM TO`, `withdrawn PATH` or `skipped CHANGE:
+REASON`, whichever really happened. Moving or removing a folder gives one for each article below it,
+sorted name by name in byte order, so the journal that was empty by then has none. Paths are quoted as
+for a shell. An entry appears once its change is in the tree for good, or after a crash, with the next
+`apply`.
+
+- **`--after N`** prints the entries above N. Begin with 0, and then pass the last number that you saw.
+  If N is past the last number given out, or entries above it were trimmed, it prints none and exits
+  with 2.
+- **`--path PATH`** prints those with a path at or below PATH, which is written without the feed's
+  quoting. Either path of a move counts.
+- **`trim`** frees the space of the entries through N, and their numbers are never used again. It waits
+  its turn like `apply`, and copies the entries that it keeps, so it needs room for those.
+
+`log` waits for no run, and no run waits for it. A database from before there was a log starts with an
+empty one. Stop any older `watch` first, and don't go back to that version: it would make changes
+without entries, or call the state damaged.
+
 ## What's proved
 Two changes overlap if a path of one is at, above or below a path of the other.
 
@@ -106,6 +137,13 @@ Two changes overlap if a path of one is at, above or below a path of the other.
   changes are made and dropped, and is never stored again. No unfinished change is dropped.
 - No path in a stored batch names the whole tree or has an empty, `.` or `..` name in it, and no move
   goes into itself. A batch isn't taken if reading or checking one of its articles failed.
+
+**When entries are given out:**
+- A change's progress is saved only after the entries written so far have been synced. Entries are
+  published only while no change is marked as started. That the others are really in the tree by then
+  is only tested.
+- A run gives each new entry the next number, and never lowers the last number given out.
+- `log --after N` starts right after N or not at all. `log` changes no file and takes no lock.
 
 **In a model of the tree,** from any baseline:
 - If overlapping changes have their turns in the publisher's order, the tree is always what the
@@ -129,11 +167,21 @@ Each proof about the program covers one run, and stops at the calls that read or
   the order of its changes calls for.
 - That the index is read as its publisher meant it, and that a second delivery of a batch is told from
   a different batch. Drawn indexes are cut short at every byte, and checksums grow a line at a time.
-- On fixed cases alone: the rest of the formats, that links aren't followed, two runs at once and the
-  watcher.
+- That the entries say what happened, and that none is lost or made twice. On drawn feeds, with and
+  without crashes, the log is compared with a plain version's. It's also replayed on the tree's
+  articles, as test/large.py does between real kills.
+- That `trim` forgets just what it's asked to, and that a reader gets all that's kept after its number.
+  Runs and trims are drawn, and fixed ones are interrupted or run at once. test/long_log.py checks that
+  two million entries and a stalled reader don't slow a run down.
+- On fixed cases alone: the rest of the formats, `--path`, an older version's database, that links
+  aren't followed, two runs at once and the watcher.
 
-Checksums are checked at run time. So is whether the index told the truth where it mattered, by the
-search above, since nothing can be proved about what a publisher sends.
+Checksums are checked at run time, and `log` checks that each entry's number is the next. Also checked
+is whether the index told the truth where it mattered, by the search above, since nothing can be proved
+about what a publisher sends.
 
 On a four-core virtual machine, catching up on a million changes in 500 batches took 53 seconds and
-480 MB. A large article is copied in pieces, but unfinished changes are all kept in memory.
+480 MB. A large article is copied in pieces, but unfinished changes are all kept in memory. That was
+before the log, which added about 5% to a run a fifth of that size, and takes about 90 bytes for each
+entry. Moving a folder of a million articles takes 2 seconds and 200 MB, and reading the last few of
+two million entries takes 1 ms.
