@@ -1,9 +1,11 @@
 # Notes
 
 ## Open questions for the owner
-- **What does the log say of a run that an older version left unfinished?** Its changes were begun
-  before there was a log. We give an entry to each one that hasn't reached the tree yet, and none to
-  the rest. Otherwise an article could change without an entry, against rule 7.
+- **What if an abandoned batch turns up after a later change has gone ahead where it has work?** The
+  ticket says to make its changes, but that could bring back a withdrawn article, or put old text over
+  new, against rules 1 and 2. Those outrank it, so the batch is refused whole and stays abandoned, until
+  it's sent without the changes that overlap. That includes an overlap that happens to be harmless, as
+  when both withdraw one article. Would you rather have the rest of such a batch, and give up rule 1?
 
 ## Rules that must always hold
 1. Once every batch has arrived, my tree is exactly what applying them in order would have made.
@@ -20,6 +22,9 @@
    always means the same entry.
 9. If I keep asking for what's after the last number that I saw, I get every entry once, or am told
    that I can't.
+10. Abandoning a batch releases nothing that another missing batch could affect.
+11. Once `abandon` has printed its line, no crash, power cut or simultaneous run makes me wait for
+    that batch again.
 
 ## Other rules
 - A folder's move waits while a missing batch has work inside it, and so does every later change under
@@ -48,12 +53,20 @@
   that one, it's a bad line, since the rest could add to any batch.
 - An index with a bad line is ignored as a whole, so changes are only made up to the first gap.
 - The status lists a change under each missing batch that would hold it even if the others were empty.
-  It counts a batch that was refused as missing, and only `apply` and `watch` say why.
+  It counts a batch that was refused as missing, unless it's abandoned, and only `apply` and `watch`
+  say why.
+- A batch is received once a run has taken it. So one that's only in the feed can be abandoned, and
+  doesn't count as a later batch. An abandoned batch isn't missing, and has a status line of its own.
+- `abandon` doesn't wake `watch`, whose next pass comes when something arrives in the feed.
+- An abandoned batch that turns up takes its old place in the order. So an earlier missing batch can
+  hold its changes, and later ones that haven't been made yet wait behind those.
 - Runs on one database take turns, apart from `log`. `watch` holds it only while it's applying, goes on
   after a refused batch, and exits with 2 if the disk fails or the feed is removed. If the feed's path
   comes to lead to another folder, as when a link is changed, it follows that one within a few seconds.
 - After a crash, a skipped change may be reported again. A change that had begun is finished by the
   next run whatever the index says by then, so the status counts it as ready.
+- If a version with no log left a run unfinished, each change that hadn't reached the tree gets its
+  entries, and the rest get none.
 - A run gives out a batch's entries together, once it has made all of that batch's changes that it can.
   `log` prints the log as it was when it started, whatever is applied or trimmed meanwhile.
 - A baseline name's control characters are shown as escapes, as in `$'a\x0ab'`.
