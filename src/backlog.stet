@@ -1,4 +1,4 @@
-// What a database knows about the batches that it has received.
+// What a database knows about the batches that it has received, or has stopped waiting for.
 import bytes { Bytes }
 import sorted { SortedMap }
 import ./branches { Branch, Region }
@@ -12,12 +12,15 @@ pub type Digest = [u8; 32]
 // that was skipped is `done`.
 pub type Progress = pending | started | done
 
-pub data Batch { fingerprint: Digest, changes: List<Change>, progress: List<Progress> }
+// An abandoned batch has no fingerprint. It has no changes either, so nothing waits for it.
+pub data Batch { fingerprint: Digest?, changes: List<Change>, progress: List<Progress> }
 
 pub fn Batch.new(fingerprint: Digest, take changes: List<Change>) -> Batch {
   progress = List.filled(changes.size, Progress.pending)
   Batch { fingerprint, changes, progress }
 }
+
+pub fn Batch.abandoned() -> Batch { Batch { fingerprint: none, changes: [], progress: [] } }
 
 pub fn Batch.unfinished(self) -> Int { @progress.count(progress => progress != :done) }
 
@@ -32,15 +35,15 @@ pub fn Batch.started(self) -> List<Size> {
   positions
 }
 
-// The batches from `first` up to the first that's missing or unfinished. Nothing can come before
-// them any more, so all that's kept is how to recognize them.
+// The batches from `first` up to the first that's missing, abandoned or unfinished. Nothing can
+// come before them any more, so all that's kept is how to recognize them.
 pub data Settled { first: BatchNumber, fingerprints: List<Digest> = [] }
 
 pub Settled is Bytes { is_saved = true }
 
 pub fn Settled.next(self) -> Int { @first + @fingerprints.size }
 
-// `open` has the other batches that have been received, by number.
+// `open` has the other batches that have been received or abandoned, by number.
 pub type Backlog { pub readonly settled: Settled, pub readonly open: SortedMap<Int, Batch> }
   claim @open.is_valid()
   claim every entry in @open.entries() {
@@ -56,9 +59,18 @@ pub type Backlog { pub readonly settled: Settled, pub readonly open: SortedMap<I
 
 pub fn Backlog.new(take settled: Settled) -> Backlog { Backlog { settled, open: SortedMap.new() } }
 
-// The database is owed a batch of this number, and hasn't received it.
+// The database is waiting for a batch of this number.
 pub spec fn Backlog.lacks(self, number: Int) -> Bool {
   number >= @settled.first + @settled.fingerprints.size and not @open.has(number)
+}
+
+pub fn Backlog.is_abandoned(self, number: Int) -> Bool {
+  @open.get(number) is some(batch) and batch.fingerprint is none
+}
+
+// Returns the numbers of the abandoned batches, lowest first.
+pub fn Backlog.abandoned(self) -> List<BatchNumber> {
+  @open.keys().filter(number => @is_abandoned(number)).map(number => BatchNumber(number))
 }
 
 pub spec fn Backlog.change_at(self, number: Int, at: Int) -> Change? {
@@ -80,19 +92,44 @@ pub fn Backlog.batch(self, number: Int) -> read Batch {
 
 // Returns none if that batch hasn't been received.
 pub fn Backlog.fingerprint_of(self, number: BatchNumber) -> Digest? {
-  claim (result is none) == (number < @settled.first or @lacks(number))
+  claim (result is none) == (number < @settled.first or @lacks(number) or @is_abandoned(number))
 
   if @open.get(number) is some(batch) { return batch.fingerprint }
   @settled.fingerprints.get(number - @settled.first)
 }
 
 pub fn Backlog.add(edit self, number: BatchNumber, take batch: Batch) {
-  proved require @lacks(number)
+  proved require @lacks(number) or @is_abandoned(number)
   claim @fingerprint_of(number) == (old batch).fingerprint
   claim every other: Int { other == number or @lacks(other) == (old self).lacks(other) }
   claim if (old self).is_at_rest() and not (old batch).progress.has(:started) { @is_at_rest() }
 
   _ = @open.put(number, batch)
+}
+
+pub type CantAbandon = received(Int) | below_first(Int, first: Int) | nothing_later(Int)
+
+CantAbandon is Shown {
+  fn text(self) -> Text {
+    match self {
+      :received(number) => "batch {number} has already been received"
+      :below_first(number, first) => "batch {number} is below the first batch, which is {first}"
+      :nothing_later(number) => "no batch later than {number} has been received"
+    }
+  }
+}
+
+// Stops waiting for a batch. Returns false if it was already abandoned.
+pub fn Backlog.abandon(edit self, number: BatchNumber) -> Bool {
+  if number < @settled.first { fail CantAbandon.below_first(number, @settled.first) }
+  if @fingerprint_of(number) is not none { fail CantAbandon.received(number) }
+  if @is_abandoned(number) { return false }
+  if not @open.iter().greater_than(number).any((_, later) => later.fingerprint is not none) {
+    fail CantAbandon.nothing_later(number)
+  }
+
+  @add(number, Batch.abandoned())
+  true
 }
 
 pub fn Backlog.mark(edit self, number: Int, at: Size, progress: Progress) {
@@ -128,12 +165,14 @@ pub fn Backlog.settle(edit self) -> Int {
   count
 }
 
-// Returns false if the next batch is missing or unfinished.
+// Returns false if the next batch is missing, abandoned or unfinished.
 fn Backlog.settle_next(edit self) -> Bool {
   batch = @open.get(@settled.next()) else return false
   if batch.unfinished() > 0 { return false }
 
-  fingerprint = batch.fingerprint
+  // An abandoned batch may still turn up, and then has to be checked against all that came after
+  // it.
+  fingerprint = batch.fingerprint else return false
   _ = @open.remove(@settled.next())
   @settled.fingerprints.push(fingerprint)
   true
@@ -164,8 +203,8 @@ pub spec fn Batch.has_kept_clear_of(self, arriving: [Change]) -> Bool {
 pub data Overtaken { batch: Int, change: Change }
 
 // Finds a change of a later batch that has gone ahead where an arriving batch has work. There's one
-// only if the index was wrong. A skipped change counts too: a removal that found nothing still
-// mustn't be followed by an older add.
+// only if the index was wrong, or the batch was abandoned. A skipped change counts too: a removal
+// that found nothing still mustn't be followed by an older add.
 pub fn Backlog.overtaken_by(self, number: BatchNumber, arriving: [Change]) -> Overtaken? {
   claim (result is none) == @is_in_time(number, arriving)
 

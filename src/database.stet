@@ -2,6 +2,7 @@
 //
 //     tree/                     the articles
 //     state/settled             the fingerprints of the batches that are over
+//     state/abandoned           the numbers of the batches that were abandoned, if any were
 //     state/batches/N/changes   each other batch that has been received
 //     state/batches/N/progress  how far each of its changes has got
 //     state/batches/N/0, 1, …   what the change at that position puts in the tree, or takes out
@@ -19,6 +20,7 @@ import ./tree { Job, Tree }
 
 pub const tree_name = "tree"
 const settled_path = "state/settled"
+const abandoned_path = "state/abandoned"
 const batches_path = "state/batches"
 const incoming_path = "state/incoming"
 
@@ -28,6 +30,10 @@ data SavedChanges { fingerprint: Digest, changes: List<Change> }
 // crash keeps a change's turn and its entries together, or forgets both.
 data SavedProgress { progress: List<Progress>, log_end: Mark? = none }
 
+// It may list a batch that has turned up since, which then counts as received.
+data SavedAbandoned { numbers: List<BatchNumber> }
+
+SavedAbandoned is Bytes { is_saved = true }
 SavedChanges is Bytes { is_saved = true }
 SavedProgress is Bytes { is_saved = true }
 
@@ -77,7 +83,10 @@ pub fn Database.open(path: Path) -> Database {
 
   // A run that was killed may have left state that can be read, but that a power cut would undo.
   var folders: List<Text> = ["state", batches_path]
-  for number in received.open.keys() { folders.push(batch_path(number)) }
+  for number in received.open.keys() {
+    if not received.is_abandoned(number) { folders.push(batch_path(number)) }
+  }
+
   top.sync_all(folders)
 
   log = logbook.Writer(top.subfolder("state"), log_ends.values())
@@ -131,6 +140,13 @@ fn load_backlog(top: io.Folder) -> (Backlog, Map<Int, Mark>) {
     if log_end is some(mark) { log_ends[number] = mark }
   }
 
+  if top.exists(abandoned_path) {
+    for number in load<SavedAbandoned>(top, abandoned_path).numbers {
+      if number < received.settled.next() or received.open.has(number) { continue }
+      received.add(number, Batch.abandoned())
+    }
+  }
+
   (received, log_ends)
 }
 
@@ -152,7 +168,8 @@ pub fn Database.store<E>(
   take batch: Batch,
   copy_article: fn(Branch, io.File) fails E,
 ) {
-  proved require @received.lacks(number) and @received.is_in_time(number, batch.changes)
+  proved require @received.lacks(number) or @received.is_abandoned(number)
+  proved require batch.fingerprint is not none and @received.is_in_time(number, batch.changes)
   proved require every change in batch.changes { change.is_well_formed() }
   claim if succeeds { @received.fingerprint_of(number) == (old batch).fingerprint }
   claim if fails { identical(@received, old @received) }
@@ -176,7 +193,8 @@ pub fn Database.store<E>(
     article.close()
   }
 
-  saved = SavedChanges { fingerprint: batch.fingerprint, changes: batch.changes }
+  fingerprint = batch.fingerprint else panic("a batch that has arrived has one")
+  saved = SavedChanges { fingerprint, changes: batch.changes }
   incoming.save("changes", bytes.encode(saved), durable: false)
   incoming.save(
     "progress",
@@ -186,6 +204,13 @@ pub fn Database.store<E>(
   incoming.sync_tree()
   @top.rename(incoming_path, batch_path(number))
   @received.add(number, batch)
+}
+
+// Stops waiting for a batch, for good.
+pub fn Database.abandon(edit self, number: BatchNumber) {
+  // If an earlier run saved it, opening the database has made that safe from a power cut.
+  if not @received.abandon(number) { return }
+  @top.save(abandoned_path, bytes.encode(SavedAbandoned { numbers: @received.abandoned() }))
 }
 
 pub fn Database.open_tree(self) -> Tree { Tree(@top.subfolder(tree_name)) }

@@ -2,6 +2,7 @@
 // backfill apply DATABASE FEED
 // backfill watch DATABASE FEED
 // backfill status DATABASE FEED
+// backfill abandon DATABASE N
 // backfill log DATABASE [--after N] [--path PATH]
 // backfill trim DATABASE N
 //
@@ -10,6 +11,7 @@ import cli
 import io
 import system
 import ./applying
+import ./backlog { CantAbandon }
 import ./branches
 import ./database { Database, DatabaseError }
 import ./feed { Feed }
@@ -26,6 +28,7 @@ type Command =
   | apply(database: cli.File, feed: cli.File)  // take new batches, and make each change that can be
   | watch(database: cli.File, feed: cli.File)  // apply now, and whenever something arrives
   | status(database: cli.File, feed: cli.File)  // list what each missing batch is blocking
+  | abandon(database: cli.File, n: BatchNumber)  // stop waiting for batch N
   | log(database: cli.File, Query)  // list what happened to each article
   | trim(database: cli.File, n: EntryNumber)  // forget the log's entries through N
 
@@ -81,6 +84,14 @@ fn show_status(database_path: Path, feed_path: Path) -> u8 {
   exit_code
 }
 
+// An interrupted run is left for the next `apply`, since finishing it would change the tree.
+fn abandon(database_path: Path, number: BatchNumber) -> u8 {
+  var db = Database.open(database_path)
+  db.abandon(number)
+  Console.print("batch {number}: abandoned")
+  0
+}
+
 fn show_log(database_path: Path, query: Query) -> u8 {
   // A reader changes no file, and holds no lock that a run could wait for.
   claim never uses files except [files.read, io.Folder.sync]
@@ -107,6 +118,7 @@ fn run(command: Command) -> u8 {
     :apply(folder, source) => apply(folder.path(), source.path())
     :watch(folder, source) => watch(folder.path(), source.path())
     :status(folder, source) => show_status(folder.path(), source.path())
+    :abandon(folder, number) => abandon(folder.path(), number)
     :log(folder, query) => show_log(folder.path(), query)
     :trim(folder, through) => {
       database.trim_log(folder.path(), through)
@@ -121,6 +133,7 @@ fn main() -> u8 {
     message = match e {
       io.Error(fault) => fault.unquoted()
       DatabaseError(fault) => "{fault}"
+      CantAbandon(reason) => "{reason}"
       LogError(fault) => "{fault}"
     }
 

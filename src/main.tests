@@ -176,7 +176,8 @@ test "damaged state stops the program" with scenarios {
     deliver(2, "add a/1 first")
     _ = run_apply()
 
-    path = each("db/state/settled", "db/state/batches/2/changes", "db/state/batches/2/progress")
+    name = each("settled", "abandoned", "batches/2/changes", "batches/2/progress")
+    path = "db/state/{name}"
     write_file(path, "")
     expect run_apply() == CommandResult { exit_code: 2, stderr: "backfill: {path}: damaged\n" }
   })
@@ -1045,5 +1046,93 @@ test "whatever fails beside two runs and a trim, a reader gets each entry once o
     }
 
     expect printed + rest.stdout.lines().map(line => "{line}") == late_entries
+  })
+}
+
+fn run_abandon(number: Int) -> CommandResult { run_command("abandon db {number}") }
+
+fn abandoned(number: Int) -> CommandResult {
+  CommandResult { stdout: "batch {number}: abandoned\n" }
+}
+
+// Batches 2 and 4 are missing. The first holds a withdrawal and an add, and the second a replace.
+fn with_two_missing(scene: fn()) {
+  with_database("2 lancet\n4 cell\n", () => {
+    write_file("db/tree/lancet/1.xml", "baseline")
+    deliver(1, "add cell/1.xml first")
+    deliver(3, "remove lancet/1.xml")
+    deliver(5, "replace cell/1.xml second\nadd lancet/2.xml new")
+    expect run_apply() == CommandResult {
+      stdout: "batch 1: received\nbatch 3: received\nbatch 5: received\n"
+        + "batch 1: 1 applied, 0 skipped, 0 held\n",
+    }
+
+    scene()
+  })
+}
+
+test "abandoning a batch only makes a record, and the next run makes what it alone was holding"
+    with scenarios {
+  with_two_missing(() => {
+    before = database_files()
+    expect run_abandon(2) == abandoned(2)
+    recorded = database_files()
+    expect recorded.size == before.size + 1
+    expect before.all((path, contents) => recorded.get(path) == contents)
+
+    expect run_command("abandon db 002") == abandoned(2)
+    expect database_files() == recorded
+
+    write_file("feed/index", each("2 lancet\n4 cell\n", "2 .\n4 cell\n", "4 cell\n"))
+    expect run_apply() == CommandResult {
+      stdout: "batch 3: 1 applied, 0 skipped, 0 held\nbatch 5: 1 applied, 0 skipped, 1 held\n",
+    }
+
+    expect articles() == "cell/1.xml=first lancet/2.xml=new"
+    expect run_abandon(2) == abandoned(2)
+  })
+}
+
+test "a batch can only be abandoned if it's missing, and a later one has been received"
+    with scenarios {
+  with_two_missing(() => {
+    deliver(7, "")  // It's only in the feed.
+    before = database_files()
+    (number, reason) = each(
+      (0, "batch 0 is below the first batch, which is 1"),
+      (1, "batch 1 has already been received"),
+      (3, "batch 3 has already been received"),
+      (5, "batch 5 has already been received"),
+      (6, "no batch later than 6 has been received"),
+    )
+
+    expect run_abandon(number) == CommandResult { exit_code: 2, stderr: "backfill: {reason}\n" }
+    expect database_files() == before
+  })
+}
+
+test "what another missing batch holds stays held, even through a move" with scenarios {
+  with_database("1 a\n2 .\n", () => {
+    deliver(3, "move a b\nadd b/1 held\nadd c/1 free")
+    _ = run_apply()
+    expect run_abandon(2) == abandoned(2)
+    expect run_apply() == CommandResult { stdout: "batch 3: 1 applied, 0 skipped, 2 held\n" }
+    expect articles() == "c/1=free"
+  })
+}
+
+test "a watcher lets a batch be abandoned, and goes on without it in its next pass" with scenarios {
+  with_database("", () => {
+    deliver(2, "add a/1 first")
+    watcher = start_command("watch db feed")
+    expect becomes_true(5s, () => watcher.stdout().contains("batch 2: received"))
+    expect run_abandon(1) == abandoned(1)
+
+    deliver(3, "add a/2 second")
+    expect becomes_true(5s, () => articles() == "a/1=first a/2=second")
+    deliver(1, "add a/3 late")
+    expect becomes_true(5s, () => articles() == "a/1=first a/2=second a/3=late")
+    watcher.signal(:term)
+    expect watcher.wait_for_exit(5s) is not none
   })
 }
