@@ -73,6 +73,13 @@ pub fn Backlog.abandoned(self) -> List<BatchNumber> {
   @open.keys().filter(number => @is_abandoned(number)).map(number => BatchNumber(number))
 }
 
+// Returns the number of the first batch that's missing or unfinished.
+pub fn Backlog.first_incomplete(self) -> Int {
+  var number = @settled.next()
+  while @open.get(number) is some(batch) and batch.unfinished() == 0 { number += 1 }
+  number
+}
+
 pub spec fn Backlog.change_at(self, number: Int, at: Int) -> Change? {
   (try @open.get(number)).changes.get(at)
 }

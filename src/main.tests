@@ -1136,3 +1136,67 @@ test "a watcher lets a batch be abandoned, and goes on without it in its next pa
     expect watcher.wait_for_exit(5s) is not none
   })
 }
+
+test "an abandoned batch counts as complete, and is listed until it turns up and is applied"
+    with scenarios {
+  with_two_missing(() => {
+    _ = run_abandon(2)
+    missing = "batch 4 is missing, and blocks 1 change\n  batch 5: replace cell/1.xml\n"
+    expect run_status().stdout
+      == "complete through batch 2\n2 changes ready for the next apply\n"
+        + "batch 2 was abandoned\n{missing}"
+
+    _ = run_apply()
+    expect run_status()
+      == CommandResult { stdout: "complete through batch 3\nbatch 2 was abandoned\n{missing}" }
+
+    deliver(2, "add lancet/9.xml late")
+    expect run_apply()
+      == CommandResult { stdout: "batch 2: received\nbatch 2: 1 applied, 0 skipped, 0 held\n" }
+    expect run_status() == CommandResult { stdout: "complete through batch 3\n{missing}" }
+    expect log_lines("--after 3") == ["4 batch 2: added lancet/9.xml"]
+    expect run_abandon(2).stderr == "backfill: batch 2 has already been received\n"
+  })
+}
+
+test "a range of missing batches is split around those that were abandoned" with scenarios {
+  with_database("", () => {
+    last = Int.max_value() - 1
+    deliver(last, "remove a")
+    _ = run_apply()
+    for number in [6, last - 1, 1, 5, 3] { expect run_abandon(number) == abandoned(number) }
+    expect run_status().stdout.lines() == [
+      "complete through batch 1",
+      "batch 1 was abandoned",
+      "batch 2 is missing and not in the index, and blocks 1 change",
+      "  batch {last}: remove a",
+      "batch 3 was abandoned",
+      "batch 4 is missing and not in the index, and blocks 1 change",
+      "  batch {last}: remove a",
+      "batch 5 was abandoned",
+      "batch 6 was abandoned",
+      "batches 7 to {last - 2} are missing and not in the index, and block 1 change",
+      "  batch {last}: remove a",
+      "batch {last - 1} was abandoned",
+    ]
+  })
+}
+
+test "a damaged copy of an abandoned batch is reported, and the batch stays abandoned"
+    with scenarios {
+  with_two_missing(() => {
+    _ = run_abandon(2)
+    _ = run_apply()
+    before = database_files()
+    deliver(2, "add lancet/9.xml late")
+    file = each("late", "changes")
+    write_file("feed/2/{file}", "cut")
+    expect run_apply() == CommandResult {
+      exit_code: 1,
+      stderr: "backfill: batch 2 wasn't taken: {file} doesn't match its checksum\n",
+    }
+
+    expect database_files() == before
+    expect run_status().stdout.starts_with("complete through batch 3\nbatch 2 was abandoned\n")
+  })
+}

@@ -4,10 +4,14 @@ import ./plan { Gap, Plan }
 
 pub fn print(received: Backlog, planned: Plan) {
   settled = received.settled
-  if settled.fingerprints.is_empty() {
+  abandoned = received.abandoned()
+
+  // Settling stops at an abandoned batch, but that counts as complete.
+  next = if abandoned.is_empty() { settled.next() } else { received.first_incomplete() }
+  if next == settled.first {
     Console.print("no batch is complete yet, and the first is {settled.first}")
   } else {
-    Console.print("complete through batch {settled.next() - 1}")
+    Console.print("complete through batch {next - 1}")
   }
 
   var ready = planned.rounds().sum(round => round.positions.size)
@@ -16,12 +20,23 @@ pub fn print(received: Backlog, planned: Plan) {
     Console.print("{ready.with_noun("change", "changes")} ready for the next apply")
   }
 
+  var shown = 0
   planned.each_blockage(blockage => {
+    earlier = abandoned.partition_point(number => number < blockage.gap.first)
+    print_abandoned(abandoned[shown..earlier])
+    shown = earlier
+
     Console.print(heading(blockage.gap, blockage.blocked.size))
     for id in blockage.blocked {
       Console.print("  batch {id.batch}: {received.batch(id.batch).changes[id.at]}")
     }
   })
+
+  print_abandoned(abandoned[shown..])
+}
+
+fn print_abandoned(numbers: [Int]) {
+  for number in numbers { Console.print("batch {number} was abandoned") }
 }
 
 fn heading(gap: Gap, blocked: Int) -> Text {
