@@ -1200,3 +1200,53 @@ test "a damaged copy of an abandoned batch is reported, and the batch stays aban
     expect run_status().stdout.starts_with("complete through batch 3\nbatch 2 was abandoned\n")
   })
 }
+
+test "an abandoned batch can't undo a later change, however long after it turns up" with scenarios {
+  with_two_missing(() => {
+    for number in [2, 4] { _ = run_abandon(number) }
+    for number in 6..9 {
+      deliver(number, "add bmj/{number} more")
+      _ = run_apply()
+    }
+
+    power_loss()
+    (late, ahead) = each(
+      ("add lancet/1.xml retracted", "3 has gone ahead: remove lancet/1.xml"),
+      ("move lancet old", "3 has gone ahead: remove lancet/1.xml"),
+      ("replace lancet/2.xml stale", "5 has gone ahead: add lancet/2.xml"),
+      ("remove bmj/8", "8 has gone ahead: add bmj/8"),
+    )
+
+    before = database_files()
+    deliver(2, "add lancet/9.xml late\n{late}")
+    expect run_apply() == CommandResult {
+      exit_code: 1,
+      stderr: "backfill: batch 2 wasn't taken: it was abandoned, and has work where batch {ahead}\n",
+    }
+
+    expect database_files() == before
+    expect run_status().stdout
+      == "complete through batch 8\nbatch 2 was abandoned\nbatch 4 was abandoned\n"
+
+    deliver(2, "add lancet/9.xml late")
+    expect run_apply()
+      == CommandResult { stdout: "batch 2: received\nbatch 2: 1 applied, 0 skipped, 0 held\n" }
+    expect run_status().stdout == "complete through batch 8\nbatch 4 was abandoned\n"
+  })
+}
+
+test "an abandoned batch that turns up before anything has gone ahead keeps its place in the order"
+    with scenarios {
+  with_database("1 a\n", () => {
+    deliver(3, "remove b/1")
+    _ = run_apply()
+    _ = run_abandon(2)
+    deliver(2, "move a b")
+    expect run_apply() == CommandResult { stdout: "batch 2: received\n" }
+
+    deliver(1, "add a/1 retracted\nadd a/2 kept")
+    expect run_apply().exit_code == 0
+    expect articles() == "b/2=kept"
+    expect run_status().stdout == "complete through batch 3\n"
+  })
+}

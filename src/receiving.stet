@@ -7,13 +7,15 @@ import ./feed { Feed, Unusable }
 import ./index { BatchNumber }
 
 // Why a whole batch is turned away.
-pub type Refusal = differs | overtaken(Overtaken)
+pub type Refusal = differs | overtaken(Overtaken) | too_late(Overtaken)
 
 Refusal is Shown {
   fn text(self) -> Text {
     match self {
       :differs => "another batch was already received under this number"
       :overtaken(later) => "the index didn't announce its work where batch {later.batch} has gone ahead: {later.change}"
+      :too_late(later) =>
+        "it was abandoned, and has work where batch {later.batch} has gone ahead: {later.change}"
     }
   }
 }
@@ -69,7 +71,10 @@ fn receive(edit db: Database, source: Feed, number: BatchNumber, name: Str) {
   }
 
   listed = delivery.read_changes()
-  if db.received.overtaken_by(number, listed) is some(later) { fail Refusal.overtaken(later) }
+  if db.received.overtaken_by(number, listed) is some(later) {
+    if db.received.is_abandoned(number) { fail Refusal.too_late(later) }
+    fail Refusal.overtaken(later)
+  }
 
   db.store(number, Batch.new(delivery.fingerprint(listed), listed), (file, article) => {
     delivery.read_file(file, piece => article.add(piece))
