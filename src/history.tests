@@ -1,6 +1,6 @@
 // A drawn history of a feed, and a plain version of what a database makes of it. The index comes
-// late, changes and lies, and batches come in groups, twice or damaged. Like the model, this uses
-// none of the program's code.
+// late, changes and lies, and batches come in groups, twice, damaged or after they were abandoned.
+// Like the model, this uses none of the program's code.
 import random
 import ./log_model { Turn }
 import ./model { Edit, any_overlap }
@@ -15,8 +15,11 @@ data Batch {
   announced: List<Text>? = none,
   delivery: Delivery = :absent,
   is_received: Bool = false,
+  is_abandoned: Bool = false,
   made: Set<Int> = Set(),  // the positions of the edits that have had their turn
 }
+
+fn Batch.is_missing(self) -> Bool { not @is_received and not @is_abandoned }
 
 pub type History {
   rng: random.Rng,
@@ -135,6 +138,7 @@ pub fn History.apply(edit self) -> Outcome {
     } else {
       received.push(batch.number)
       @batches[at].is_received = true
+      @batches[at].is_abandoned = false
     }
   }
 
@@ -152,6 +156,22 @@ pub fn History.apply(edit self) -> Outcome {
   }
 }
 
+// Returns some of the batches' numbers, in any order.
+pub fn History.draw_numbers(edit self) -> List<Int> {
+  List.filled_by(@rng.below(2 * @batches.size), _ => @first + @rng.below(@batches.size))
+}
+
+// Does what `backfill abandon` should, and returns false if it should fail.
+pub fn History.abandon(edit self, number: Int) -> Bool {
+  at = number - @first
+  if @batches[at].is_received or not @batches[at + 1..].any(batch => batch.is_received) {
+    return false
+  }
+
+  @batches[at].is_abandoned = true
+  true
+}
+
 fn Batch.edits_made(self) -> List<Edit> { @made.keys().sorted().map(at => @edits[at]) }
 
 fn History.paths_made_after(self, at: Int) -> List<Text> {
@@ -167,7 +187,10 @@ fn History.held_by(self, is_chosen: fn(Int) -> Bool) -> List<(Int, Int)> {
   var held = List<(Int, Int)>(), doubtful = List<Text>()
   for batch in @batches {
     if not batch.is_received {
-      if is_chosen(batch.number) { doubtful.extend(@announced_for(batch) else ["."]) }
+      if batch.is_missing() and is_chosen(batch.number) {
+        doubtful.extend(@announced_for(batch) else ["."])
+      }
+
       continue
     }
 
@@ -209,7 +232,7 @@ pub fn History.turns_in_order(self) -> List<Turn> {
 // Returns what `backfill status` should print.
 pub fn History.status(self) -> Text {
   complete = @batches.find_where(
-    batch => not batch.is_received or batch.made.size < batch.edits.size
+    batch => batch.is_missing() or (batch.is_received and batch.made.size < batch.edits.size)
   ) else @batches.size
   var lines: List<Text> = [
     if complete == 0 {
@@ -227,6 +250,11 @@ pub fn History.status(self) -> Text {
   }
 
   for gap in @gaps() {
+    if @batches[gap[0] - @first].is_abandoned {
+      lines.push("batch {gap[0]} was abandoned")
+      continue
+    }
+
     held = @held_by(number => number == gap[0])
     count = held.size.with_noun("change", "changes")
     lines.push(
@@ -247,14 +275,14 @@ pub fn History.status(self) -> Text {
   lines.join("\n") + "\n"
 }
 
-// Returns the missing batches that the database can know of. Neighbors that aren't in the index
-// make one gap.
+// Returns the missing and abandoned batches that the database can know of. Missing neighbors that
+// aren't in the index make one gap.
 fn History.gaps(self) -> List<List<Int>> {
   last = @batches.find_last_where(batch => batch.is_received or @announced_for(batch) is not none)
     else -1
   var gaps = List<List<Int>>(), is_in_run = false
   for batch in @batches[..last + 1] {
-    is_unknown = not batch.is_received and @announced_for(batch) is none
+    is_unknown = batch.is_missing() and @announced_for(batch) is none
     if is_unknown and is_in_run {
       gaps[gaps.size - 1].push(batch.number)
     } else if not batch.is_received {

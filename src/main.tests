@@ -1250,3 +1250,150 @@ test "an abandoned batch that turns up before anything has gone ahead keeps its 
     expect run_status().stdout == "complete through batch 3\n"
   })
 }
+
+// Tries to abandon some batches, and compares each answer with the plain version's.
+fn abandon_and_compare(edit drawn: History) {
+  for number in drawn.draw_numbers() {
+    run = run_abandon(number)
+    if drawn.abandon(number) {
+      expect run == abandoned(number)
+    } else {
+      expect run.exit_code == 2 and run.stdout == ""
+    }
+  }
+}
+
+test "whichever batches are abandoned, the tree ends up as it would in order once they turn up" (
+  seed: u64,
+) with scenarios {
+  set_time_limit(120s)
+  with_history(seed, (edit drawn) => {
+    for _ in 0..5 {
+      drawn.publish_more()
+      _ = apply_and_compare(edit drawn)
+      abandon_and_compare(edit drawn)
+      expect run_status().stdout == drawn.status()
+
+      _ = apply_and_compare(edit drawn)
+      expect run_status().stdout == drawn.status()
+    }
+
+    finish_history(edit drawn)
+    expect whole_tree() == drawn.tree_in_order()
+    expect run_status().stdout == drawn.status()
+  })
+}
+
+// This asks nothing of the plain version, which could share a mistake in the rules.
+test "whatever is abandoned, a missing batch that keeps to the index is still taken" (seed: u64)
+    with scenarios {
+  var rng = random.new(seed)
+  batches = model.random_batches(edit rng)
+  var index_text = ""
+  for at, batch in batches {
+    if batch.announced is some(paths) { index_text.add("{at + 1} {paths.join(" ")}\n") }
+  }
+
+  var fates = List.filled_by(batches.size - 1, _ => ["on time", "late", "lost"][rng.below(3)])
+  fates.push("on time")
+  with_database(index_text, () => {
+    for turn in ["on time", "lost", "late"] {
+      for at, batch in batches {
+        if fates[at] != turn { continue }
+        if turn == "lost" {
+          expect run_abandon(at + 1) == abandoned(at + 1)
+        } else {
+          deliver(at + 1, batch.edits.map(step => step.line()).join("\n"))
+        }
+
+        expect run_apply().exit_code == 0
+      }
+    }
+
+    kept = List.filled_by(batches.size, at => at).filter(at => fates[at] != "lost")
+    expect whole_tree() == model.tree_after(kept.flat_map(at => batches[at].edits))
+  })
+}
+
+test "a batch is abandoned whole or not at all" with scenarios {
+  set_time_limit(120s)
+  with_two_missing(() => {
+    if each(true, false) { _ = run_abandon(4) }
+    check_all_or_nothing("abandon db 2", reads: ["status db feed", "log db"])
+  })
+}
+
+test "abandoning a batch beside another run acts as if one ran after the other" with scenarios {
+  set_time_limit(300s)
+  with_two_missing(() => {
+    other = each("apply db feed", "abandon db 2", "abandon db 4", "status db feed")
+    if other == "apply db feed" and each(true, false) { deliver(2, "add lancet/1.xml late") }
+    (first, second) = each(("abandon db 2", other), (other, "abandon db 2"))
+    check_concurrent(first, second, reads: ["status db feed", "log db"])
+  })
+}
+
+test "whatever fails in several runs at once, a batch that was called abandoned stays so"
+    with scenarios {
+  set_time_limit(300s)
+  with_two_missing(() => {
+    commands: List<Text> = ["abandon db 2", "apply db feed", "abandon db 4", "abandon db 2"]
+    runs = simulate(() => tasks.map_index(commands.size, at => run_command(commands[at])))
+    power_loss()
+    expect run_apply().exit_code == 0
+    for number in [2, 4] {
+      if runs.any(run => run.stdout == abandoned(number).stdout) {
+        expect run_status().stdout.contains("batch {number} was abandoned")
+      }
+    }
+  })
+}
+
+test "abandoning a batch after a failed run finishes nothing, and loses no entry" with scenarios {
+  set_time_limit(300s)
+  with_database("2 b\n", () => {
+    deliver(3, "add b/1 held")
+    _ = run_apply()
+    deliver(1, "add a/1 first\nmove a c")
+    _ = simulate(() => run_apply())
+
+    before = (whole_tree(), log_lines())
+    expect run_abandon(2) == abandoned(2)
+    expect (whole_tree(), log_lines()) == before
+
+    power_loss()
+    expect run_apply().exit_code == 0
+    expect log_lines()
+      == ["1 batch 1: added a/1", "2 batch 1: moved a/1 c/1", "3 batch 3: added b/1"]
+  })
+}
+
+test "whatever fails as an abandoned batch is passed and turns up, each change is made once"
+    with scenarios {
+  set_time_limit(300s)
+  with_two_missing(() => {
+    for number in [2, 4] { _ = run_abandon(number) }
+    is_passed = each(true, false)
+    if is_passed {
+      _ = run_apply()
+      deliver(2, "add lancet/9.xml late")
+    }
+
+    _ = simulate(() => run_apply())
+    power_loss()
+    expect not run_status().stdout.contains("missing")
+    if not is_passed { _ = run_apply() }
+
+    deliver(2, "add lancet/9.xml late")
+    deliver(4, "add cell/1.xml stale")
+    expect outcome_of(run_apply()).refused == [4]
+    expect articles() == "cell/1.xml=second lancet/2.xml=new lancet/9.xml=late"
+    expect run_status().stdout == "complete through batch 5\nbatch 4 was abandoned\n"
+    expect log_lines("--after 1") == [
+      "2 batch 3: withdrawn lancet/1.xml",
+      "3 batch 5: replaced cell/1.xml",
+      "4 batch 5: added lancet/2.xml",
+      "5 batch 2: added lancet/9.xml",
+    ]
+  })
+}
