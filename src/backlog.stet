@@ -13,7 +13,13 @@ pub type Digest = [u8; 32]
 pub type Progress = pending | started | done
 
 // An abandoned batch has no fingerprint. It has no changes either, so nothing waits for it.
-pub data Batch { fingerprint: Digest?, changes: List<Change>, progress: List<Progress> }
+// A shelved batch is finished, and its changes are left on the disk until they're needed.
+pub data Batch {
+  fingerprint: Digest?,
+  changes: List<Change>,
+  progress: List<Progress>,
+  is_shelved: Bool = false,
+}
 
 pub fn Batch.new(fingerprint: Digest, take changes: List<Change>) -> Batch {
   progress = List.filled(changes.size, Progress.pending)
@@ -21,6 +27,10 @@ pub fn Batch.new(fingerprint: Digest, take changes: List<Change>) -> Batch {
 }
 
 pub fn Batch.abandoned() -> Batch { Batch { fingerprint: none, changes: [], progress: [] } }
+
+pub fn Batch.shelved(fingerprint: Digest) -> Batch {
+  Batch { fingerprint, changes: [], progress: [], is_shelved: true }
+}
 
 pub fn Batch.unfinished(self) -> Int { @progress.count(progress => progress != :done) }
 
@@ -60,8 +70,8 @@ pub type Backlog { pub readonly settled: Settled, pub readonly open: SortedMap<I
 pub fn Backlog.new(take settled: Settled) -> Backlog { Backlog { settled, open: SortedMap.new() } }
 
 // The database is waiting for a batch of this number.
-pub spec fn Backlog.lacks(self, number: Int) -> Bool {
-  number >= @settled.first + @settled.fingerprints.size and not @open.has(number)
+pub fn Backlog.lacks(self, number: Int) -> Bool {
+  number >= @settled.next() and not @open.has(number)
 }
 
 pub fn Backlog.is_abandoned(self, number: Int) -> Bool {
@@ -183,6 +193,29 @@ fn Backlog.settle_next(edit self) -> Bool {
   _ = @open.remove(@settled.next())
   @settled.fingerprints.push(fingerprint)
   true
+}
+
+// Lets go of the changes of each batch that only an abandoned one keeps from being settled, since
+// that may be for ever. Returns their numbers.
+pub fn Backlog.shelve(edit self) -> List<Int> {
+  var shelved = List<Int>()
+  for number in @settled.next()..@first_incomplete() {
+    batch = @batch(number)
+    if batch.is_shelved { continue }
+    fingerprint = batch.fingerprint else continue
+    _ = @open.put(number, Batch.shelved(fingerprint))
+    shelved.push(number)
+  }
+
+  shelved
+}
+
+// Gives a shelved batch its changes back.
+pub fn Backlog.recall(edit self, number: Int, take made: List<Change>) {
+  edit batch = @open.get(number) else panic("only open batches are recalled")
+  batch.progress = List.filled(made.size, Progress.done)
+  batch.changes = made
+  batch.is_shelved = false
 }
 
 // The change belongs to a batch after `number`, and has been started, made or skipped.

@@ -3,6 +3,7 @@
 //     tree/                     the articles
 //     state/settled             the fingerprints of the batches that are over
 //     state/abandoned           the numbers of the batches that were abandoned, if any were
+//     state/shelved             the fingerprints of finished batches that follow an abandoned one
 //     state/batches/N/changes   each other batch that has been received
 //     state/batches/N/progress  how far each of its changes has got
 //     state/batches/N/0, 1, …   what the change at that position puts in the tree, or takes out
@@ -21,6 +22,7 @@ import ./tree { Job, Tree }
 pub const tree_name = "tree"
 const settled_path = "state/settled"
 const abandoned_path = "state/abandoned"
+const shelved_path = "state/shelved"
 const batches_path = "state/batches"
 const incoming_path = "state/incoming"
 
@@ -33,9 +35,13 @@ data SavedProgress { progress: List<Progress>, log_end: Mark? = none }
 // It may list a batch that has turned up since, which then counts as received.
 data SavedAbandoned { numbers: List<BatchNumber> }
 
+// It may list a batch that has been settled since.
+data SavedShelved { fingerprints: List<(BatchNumber, Digest)> }
+
 SavedAbandoned is Bytes { is_saved = true }
 SavedChanges is Bytes { is_saved = true }
 SavedProgress is Bytes { is_saved = true }
+SavedShelved is Bytes { is_saved = true }
 
 pub type DatabaseError = not_made(Text) | starts_elsewhere(Text, first: Int) | damaged(Text)
 
@@ -83,8 +89,10 @@ pub fn Database.open(path: Path) -> Database {
 
   // A run that was killed may have left state that can be read, but that a power cut would undo.
   var folders: List<Text> = ["state", batches_path]
-  for number in received.open.keys() {
-    if not received.is_abandoned(number) { folders.push(batch_path(number)) }
+  for (number, batch) in received.open.pairs() {
+    if not received.is_abandoned(number) and not batch.is_shelved {
+      folders.push(batch_path(number))
+    }
   }
 
   top.sync_all(folders)
@@ -131,8 +139,14 @@ fn stored_batches(top: io.Folder) -> List<BatchNumber> {
 // Also returns the mark that was saved with each batch's progress.
 fn load_backlog(top: io.Folder) -> (Backlog, Map<Int, Mark>) {
   var received = Backlog(load<Settled>(top, settled_path)), log_ends = Map<Int, Mark>()
+  if top.exists(shelved_path) {
+    for (number, fingerprint) in load<SavedShelved>(top, shelved_path).fingerprints {
+      if received.lacks(number) { received.add(number, Batch.shelved(fingerprint)) }
+    }
+  }
+
   for number in stored_batches(top) {
-    if number < received.settled.next() or received.open.has(number) { continue }
+    if not received.lacks(number) { continue }
     SavedChanges { fingerprint, changes } = load<SavedChanges>(top, "{batch_path(number)}/changes")
     SavedProgress { progress, log_end } = load<SavedProgress>(top, "{batch_path(number)}/progress")
     if progress.size != changes.size { fail DatabaseError.damaged(top.name_of(batch_path(number))) }
@@ -142,8 +156,7 @@ fn load_backlog(top: io.Folder) -> (Backlog, Map<Int, Mark>) {
 
   if top.exists(abandoned_path) {
     for number in load<SavedAbandoned>(top, abandoned_path).numbers {
-      if number < received.settled.next() or received.open.has(number) { continue }
-      received.add(number, Batch.abandoned())
+      if received.lacks(number) { received.add(number, Batch.abandoned()) }
     }
   }
 
@@ -265,4 +278,34 @@ pub fn Database.settle(edit self) {
   if @received.settle() == 0 { return }
   @top.save(settled_path, bytes.encode(@received.settled))
   @remove_leftovers()
+}
+
+// Spares later runs from loading the finished batches that follow an abandoned one. Their marks are
+// no longer read, so their entries have to have been published.
+pub fn Database.shelve(edit self) {
+  numbers = @received.shelve()
+  if numbers.is_empty() { return }
+
+  // A skipped change leaves its article in its slot.
+  for number in numbers {
+    slots = @open_slots(number)
+    for name in slots.list_names() {
+      if name.to_int() is not none { slots.remove_tree(name, durable: false) }
+    }
+  }
+
+  fingerprints = @received.open.iter().filter_map((number, batch) => {
+    if batch.is_shelved { (BatchNumber(number), try batch.fingerprint) } else { none }
+  })
+
+  @top.save(shelved_path, bytes.encode(SavedShelved { fingerprints }))
+}
+
+// Loads the changes of each shelved batch that's later than this one.
+pub fn Database.recall_after(edit self, number: Int) {
+  for later in @received.open.keys() {
+    if later > number and @received.batch(later).is_shelved {
+      @received.recall(later, load<SavedChanges>(@top, "{batch_path(later)}/changes").changes)
+    }
+  }
 }

@@ -66,6 +66,7 @@ fn apply(database_path: Path, feed_path: Path) -> u8 {
   exit_code: u8 = if took_all and announced is not none { 0 } else { 1 }
   applying.apply_ready(edit db, plan.ready_rounds(db.received, announced else Index.new()))
   db.settle()
+  db.shelve()
   exit_code
 }
 

@@ -176,7 +176,7 @@ test "damaged state stops the program" with scenarios {
     deliver(2, "add a/1 first")
     _ = run_apply()
 
-    name = each("settled", "abandoned", "batches/2/changes", "batches/2/progress")
+    name = each("settled", "abandoned", "shelved", "batches/2/changes", "batches/2/progress")
     path = "db/state/{name}"
     write_file(path, "")
     expect run_apply() == CommandResult { exit_code: 2, stderr: "backfill: {path}: damaged\n" }
@@ -1395,5 +1395,37 @@ test "whatever fails as an abandoned batch is passed and turns up, each change i
       "4 batch 5: added lancet/2.xml",
       "5 batch 2: added lancet/9.xml",
     ]
+  })
+}
+
+test "past an abandoned batch, a finished one is still known, and keeps no article" with scenarios {
+  with_database("", () => {
+    deliver(2, "replace a/1 unused\nadd a/2 gone\nremove a/2")
+    _ = run_apply()
+    _ = run_abandon(1)
+    _ = run_apply()
+    before = database_files()
+    expect before.keys().filter_map(path => "{try path.strip_prefix("db/state/batches/")}").sorted()
+      == ["2/changes", "2/progress"]
+
+    expect run_apply() == CommandResult {}
+    expect run_abandon(2).stderr == "backfill: batch 2 has already been received\n"
+    deliver(2, "add a/1 other")
+    expect run_apply().stderr.contains("another batch was already received under this number")
+    expect database_files() == before
+  })
+}
+
+test "an abandoned batch isn't taken if what went ahead of it can't be read" with scenarios {
+  with_two_missing(() => {
+    _ = run_abandon(2)
+    _ = run_apply()
+    path = "db/state/batches/3/changes"
+    if each(true, false) { remove_file(path) } else { write_file(path, "") }
+
+    deliver(2, "add lancet/1.xml retracted")
+    run = run_apply()
+    expect run.exit_code == 2 and run.stderr.starts_with("backfill: {path}: ")
+    expect articles() == "cell/1.xml=first lancet/2.xml=new"
   })
 }

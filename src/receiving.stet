@@ -2,7 +2,7 @@
 import io
 import system
 import ./backlog { Batch, Overtaken }
-import ./database { Database }
+import ./database { Database, DatabaseError }
 import ./feed { Feed, Unusable }
 import ./index { BatchNumber }
 
@@ -32,6 +32,7 @@ pub fn receive_all(edit db: Database, source: Feed) -> Bool {
         Unusable(reason) => complain(number, "{reason}")
         Refusal(reason) => complain(number, "{reason}")
         io.Error(fault) => fail fault
+        DatabaseError(fault) => fail fault
       }
 
       took_all = false
@@ -71,6 +72,7 @@ fn receive(edit db: Database, source: Feed, number: BatchNumber, name: Str) {
   }
 
   listed = delivery.read_changes()
+  db.recall_after(number)
   if db.received.overtaken_by(number, listed) is some(later) {
     if db.received.is_abandoned(number) { fail Refusal.too_late(later) }
     fail Refusal.overtaken(later)
