@@ -67,11 +67,18 @@ pub type Backlog { pub readonly settled: Settled, pub readonly open: SortedMap<I
     }
   }
 
+  // Once a batch has been received or abandoned, it's never waited for again.
+  claim every method {
+    every number: Int { (old self).lacks(number) or not @lacks(number) }
+  }
+
 pub fn Backlog.new(take settled: Settled) -> Backlog { Backlog { settled, open: SortedMap.new() } }
 
 // The database is waiting for a batch of this number.
 pub fn Backlog.lacks(self, number: Int) -> Bool {
-  number >= @settled.next() and not @open.has(number)
+  number >= @settled.first
+    and number - @settled.first >= @settled.fingerprints.size
+    and not @open.has(number)
 }
 
 pub fn Backlog.is_abandoned(self, number: Int) -> Bool {
@@ -85,9 +92,16 @@ pub fn Backlog.abandoned(self) -> List<BatchNumber> {
 
 // Returns the number of the first batch that's missing or unfinished.
 pub fn Backlog.first_incomplete(self) -> Int {
+  claim result >= @settled.next() and not @is_complete(result)
+  claim every number in @settled.next()..result { @is_complete(number) }
+
   var number = @settled.next()
-  while @open.get(number) is some(batch) and batch.unfinished() == 0 { number += 1 }
+  while @is_complete(number) { number += 1 }
   number
+}
+
+fn Backlog.is_complete(self, number: Int) -> Bool {
+  @open.get(number) is some(batch) and batch.unfinished() == 0
 }
 
 pub spec fn Backlog.change_at(self, number: Int, at: Int) -> Change? {
@@ -138,6 +152,26 @@ CantAbandon is Shown {
 
 // Stops waiting for a batch. Returns false if it was already abandoned.
 pub fn Backlog.abandon(edit self, number: BatchNumber) -> Bool {
+  claim succeeds
+    == ((old self).is_abandoned(number)
+      or ((old self).lacks(number) and any entry in (old @open).entries() {
+        entry.key > number and entry.value.fingerprint is not none
+      }))
+
+  claim if succeeds { @is_abandoned(number) and result == (old self).lacks(number) }
+  claim if fails or (old self).is_abandoned(number) { identical(self, old self) }
+
+  // Every other batch is as missing or abandoned as it was, and no change has moved on.
+  claim every other: Int { other == number or @lacks(other) == (old self).lacks(other) }
+  claim every other: Int {
+    other == number or @is_abandoned(other) == (old self).is_abandoned(other)
+  }
+
+  claim every other: Int, at: Size {
+    @change_at(other, at) == (old self).change_at(other, at)
+      and @progress_at(other, at) == (old self).progress_at(other, at)
+  }
+
   if number < @settled.first { fail CantAbandon.below_first(number, @settled.first) }
   if @fingerprint_of(number) is not none { fail CantAbandon.received(number) }
   if @is_abandoned(number) { return false }
@@ -198,6 +232,14 @@ fn Backlog.settle_next(edit self) -> Bool {
 // Lets go of the changes of each batch that only an abandoned one keeps from being settled, since
 // that may be for ever. Returns their numbers.
 pub fn Backlog.shelve(edit self) -> List<Int> {
+  // Neither a missing batch nor an unfinished change is ever forgotten.
+  claim every number: Int { @lacks(number) == (old self).lacks(number) }
+  claim every number: Int {
+    if (old self).open.get(number) is some(batch) and not batch.progress.all(it => it == :done) {
+      @open.get(number) == batch
+    }
+  }
+
   var shelved = List<Int>()
   for number in @settled.next()..@first_incomplete() {
     batch = @batch(number)
@@ -212,10 +254,36 @@ pub fn Backlog.shelve(edit self) -> List<Int> {
 
 // Gives a shelved batch its changes back.
 pub fn Backlog.recall(edit self, number: Int, take made: List<Change>) {
+  proved require @open.get(number) is some(batch) and batch.is_shelved
+  claim @has_only_recalled(old self)
+  claim every other: Int {
+    other == number or @open.get(other) == (old self).open.get(other)
+  }
+
+  claim @open.get(number) is some(batch) and batch.changes == old made and not batch.is_shelved
+
   edit batch = @open.get(number) else panic("only open batches are recalled")
   batch.progress = List.filled(made.size, Progress.done)
   batch.changes = made
   batch.is_shelved = false
+}
+
+// Nothing differs, except that some shelved batches have their changes back, which are all done.
+pub spec fn Backlog.has_only_recalled(self, before: Backlog) -> Bool {
+  @settled == before.settled and every number: Int {
+    @open.get(number) == before.open.get(number)
+      or (before.open.get(number) is some(shelved)
+        and shelved.is_shelved
+        and @open.get(number) is some(batch)
+        and batch.fingerprint == shelved.fingerprint
+        and batch.progress.all(it => it == :done))
+  }
+}
+
+pub spec fn Backlog.has_all_after(self, number: Int) -> Bool {
+  every later: Int {
+    if later > number and @open.get(later) is some(batch) { not batch.is_shelved }
+  }
 }
 
 // The change belongs to a batch after `number`, and has been started, made or skipped.
@@ -227,9 +295,9 @@ pub spec fn Batch.has_begun(self, change: Change) -> Bool {
   any at in 0..@changes.size { @changes[at] == change and @progress.get(at) != :pending }
 }
 
-// Nothing has gone ahead of this batch where it has work.
+// Nothing has gone ahead of this batch where it has work, and no shelved batch could hide that.
 pub spec fn Backlog.is_in_time(self, number: Int, arriving: [Change]) -> Bool {
-  every entry in @open.entries() {
+  @has_all_after(number) and every entry in @open.entries() {
     entry.key <= number or entry.value.has_kept_clear_of(arriving)
   }
 }
@@ -246,6 +314,7 @@ pub data Overtaken { batch: Int, change: Change }
 // only if the index was wrong, or the batch was abandoned. A skipped change counts too: a removal
 // that found nothing still mustn't be followed by an older add.
 pub fn Backlog.overtaken_by(self, number: BatchNumber, arriving: [Change]) -> Overtaken? {
+  proved require @has_all_after(number)
   claim (result is none) == @is_in_time(number, arriving)
 
   // A refusal names a change that really is in the way.

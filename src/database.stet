@@ -221,6 +221,9 @@ pub fn Database.store<E>(
 
 // Stops waiting for a batch, for good.
 pub fn Database.abandon(edit self, number: BatchNumber) {
+  claim if succeeds { @received.is_abandoned(number) }
+  claim if succeeds and (old @received).lacks(number) { io.Folder.save returned _ }
+
   // If an earlier run saved it, opening the database has made that safe from a power cut.
   if not @received.abandon(number) { return }
   @top.save(abandoned_path, bytes.encode(SavedAbandoned { numbers: @received.abandoned() }))
@@ -303,7 +306,18 @@ pub fn Database.shelve(edit self) {
 
 // Loads the changes of each shelved batch that's later than this one.
 pub fn Database.recall_after(edit self, number: Int) {
-  for later in @received.open.keys() {
+  claim @received.has_only_recalled(old @received)
+  claim if succeeds { @received.has_all_after(number) }
+
+  numbers = @received.open.keys()
+  for turn, later in numbers {
+    invariant @received.has_only_recalled(old @received)
+    invariant every other: Int {
+      if other > number and @received.open.get(other) is some(batch) and batch.is_shelved {
+        numbers[turn..].has(other)
+      }
+    }
+
     if later > number and @received.batch(later).is_shelved {
       @received.recall(later, load<SavedChanges>(@top, "{batch_path(later)}/changes").changes)
     }

@@ -110,3 +110,24 @@ pub fn ready_rounds(received: Backlog, announced: Index) -> List<Round> {
 
   rounds
 }
+
+// Once a batch is abandoned, a run still makes no change that another missing batch could affect.
+pub proof fn abandoning_keeps_other_holds(
+  before: Backlog,
+  number: BatchNumber,
+  after: Backlog,
+  announced: Index,
+  id: ChangeId,
+  change: Change,
+  missing: Int,
+) {
+  require after_abandoning(before, number) == some(after), announced.is_valid()
+  require pending(before, id) == change, could_affect(announced, missing, change)
+  require before.lacks(missing), missing != number, missing < id.batch
+  claim not is_listed(ready_rounds(after, announced), id)
+}
+
+fn after_abandoning(take received: Backlog, number: BatchNumber) -> Backlog? {
+  _ = received.abandon(number) catch _ { return none }
+  received
+}

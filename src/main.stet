@@ -87,6 +87,10 @@ fn show_status(database_path: Path, feed_path: Path) -> u8 {
 
 // An interrupted run is left for the next `apply`, since finishing it would change the tree.
 fn abandon(database_path: Path, number: BatchNumber) -> u8 {
+  claim before Console.print(_) { Database.abandon returned _ }
+  claim Database.open_tree never called and Database.record never called
+  claim Database.publish_log never called
+
   var db = Database.open(database_path)
   db.abandon(number)
   Console.print("batch {number}: abandoned")

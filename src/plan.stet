@@ -6,7 +6,7 @@ import ./backlog { Backlog, Batch }
 import ./bookings { Bookings }
 import ./branches { Branch }
 import ./changes { Change, avoids, independent }
-import ./index { Index }
+import ./index { BatchNumber, Index }
 import ./schedule { Step, clash }
 
 part going_ahead, lining_up, proofs/plan

@@ -50,10 +50,10 @@ fn receive(edit db: Database, source: Feed, number: BatchNumber, name: Str) {
   proved require number >= db.received.settled.first
 
   // A batch that's taken is known from then on.
-  claim if succeeds { not db.received.lacks(number) }
+  claim if succeeds { db.received.fingerprint_of(number) is not none }
 
   // One that's refused adds no change for this run to make.
-  claim if fails { identical(db.received, (old db).received) }
+  claim if fails { db.received.has_only_recalled((old db).received) }
 
   // A batch isn't taken if any file that it needs can't be read, or doesn't match its checksum.
   claim if succeeds { feed.Delivery.read_file never failed }
