@@ -8,6 +8,7 @@ are held, and released as the gaps fill.
     backfill apply DATABASE FEED        take new batches, and make each change that can be
     backfill watch DATABASE FEED        apply now, and whenever something arrives
     backfill status DATABASE FEED       list what each missing batch is blocking
+    backfill abandon DATABASE N         stop waiting for batch N
     backfill log DATABASE [--after N] [--path PATH]
                                         list what happened to each article
     backfill trim DATABASE N            forget the log's entries through N
@@ -91,6 +92,23 @@ To start from a baseline, put it in DATABASE/tree before `init`. After that, oth
 tree. Keep the database on one file system, which tells upper case from lower. `watch` uses inotify,
 so for a feed that another machine writes over NFS, run `apply` on a timer.
 
+## A lost batch
+`backfill abandon db 2` records that you've stopped waiting for batch 2. From then on it blocks nothing,
+whatever the index says, and the next `apply` or pass of `watch` makes the changes that nothing else is
+holding. The status counts it as complete, and says `batch 2 was abandoned`. The command waits its turn
+like `apply`, and is safe to repeat. It exits with 2 if the batch has been received or is below the
+first, or if no later one has been received. Restart any `watch` of an older version, which would go on
+waiting.
+
+If the batch turns up after all, it's taken as usual, **unless a later change has gone ahead where it
+has work.** Making its changes then could bring back a withdrawn article, or put old text over new. So
+it's refused whole, with a message that names the later change, and stays abandoned until it's sent
+without the changes that overlap.
+
+To check that, the database keeps the list of changes of every later batch for as long as the batch is
+abandoned. Runs only read those lists while there's a copy of it in the feed, so take out one that has
+been refused.
+
 ## The log
 `apply` and `watch` keep a log, so that a search index can follow the tree without scanning it. After
 the example above, `backfill log db` prints:
@@ -130,9 +148,17 @@ Two changes overlap if a path of one is at, above or below a path of the other.
 - The list of changes that's worked out for a missing batch has exactly those that it would hold by
   itself, and every held change is on some such list.
 
+**Abandoning a batch:**
+- A batch that's missing can be abandoned exactly when a later one has been received. One that was
+  received, or is below the first, never can.
+- Every other missing batch is still missing, and no change that one of them could affect is chosen.
+- Within a run, a batch that was abandoned is never missing again. The line is printed only once a
+  save has succeeded, or the batch was found to be abandoned already. What's saved is only tested.
+
 **Which batches it takes:**
 - A batch is never stored if a later change has gone ahead where it has work, whatever the index
-  said. The search for such a change finds one exactly when there is one.
+  said, and even if it was abandoned. Every later batch's changes are loaded first, and the search for
+  such a change finds one exactly when there is one.
 - Within a run, a batch that was received stays known by the same fingerprint, even once all its
   changes are made and dropped, and is never stored again. No unfinished change is dropped.
 - No path in a stored batch names the whole tree or has an empty, `.` or `..` name in it, and no move
@@ -170,6 +196,10 @@ Each proof about the program covers one run, and stops at the calls that read or
 - That the entries say what happened, and that none is lost or made twice. On drawn feeds, with and
   without crashes, the log is compared with a plain version's. It's also replayed on the tree's
   articles, as test/large.py does between real kills.
+- That an abandoned batch stays so through crashes, power cuts and simultaneous runs, and that `abandon`
+  leaves the tree and the log alone. On drawn feeds, batches are abandoned and then turn up, and the
+  tree, the log and the status are compared with a plain version's. test/long_abandoned.py checks that
+  half a million changes since don't slow a run down, and still count when the batch turns up.
 - That `trim` forgets just what it's asked to, and that a reader gets all that's kept after its number.
   Runs and trims are drawn, and fixed ones are interrupted or run at once. test/long_log.py checks that
   two million entries and a stalled reader don't slow a run down.
@@ -185,3 +215,6 @@ On a four-core virtual machine, catching up on a million changes in 500 batches 
 before the log, which added about 5% to a run a fifth of that size, and takes about 90 bytes for each
 entry. Moving a folder of a million articles takes 2 seconds and 200 MB, and reading the last few of
 two million entries takes 1 ms.
+
+With five million changes made since a batch was abandoned, a small batch takes under 10 ms and 3 MB.
+Checking the abandoned batch against them all, when it turns up, takes a second and 680 MB.
