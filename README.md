@@ -138,6 +138,9 @@ empty one. Stop any older `watch` first, and don't go back to that version: it w
 without entries, or call the state damaged.
 
 ## What's proved
+Each proof about the program covers one run, and stops at the calls that read or write files. What
+reaches the disk, and what the next run reads back, is only tested.
+
 Two changes overlap if a path of one is at, above or below a path of the other.
 
 **Which changes a run chooses,** given the batches that it has loaded and the index as it was read:
@@ -145,41 +148,44 @@ Two changes overlap if a path of one is at, above or below a path of the other.
   index. None goes ahead of an older waiting change that it overlaps.
 - A change is held only for one of those reasons, and none that has had its turn is chosen again.
 - Changes that are made together never overlap, and are recorded as started before the tree is touched.
-- The list of changes that's worked out for a missing batch has exactly those that it would hold by
-  itself, and every held change is on some such list.
+- A missing batch is found to block exactly the changes that it would hold if no other were missing.
+  Every held change is blocked by some missing batch.
 
 **Abandoning a batch:**
 - A batch that's missing can be abandoned exactly when a later one has been received. One that was
   received, or is below the first, never can.
 - Every other missing batch is still missing, and no change that one of them could affect is chosen.
-- Within a run, a batch that was abandoned is never missing again. The line is printed only once a
-  save has succeeded, or the batch was found to be abandoned already. What's saved is only tested.
+- `abandon` prints its line only after a save has succeeded, or if the batch was abandoned already. A
+  run that has loaded that record never waits for the batch.
 
 **Which batches it takes:**
-- A batch is never stored if a later change has gone ahead where it has work, whatever the index
-  said, and even if it was abandoned. Every later batch's changes are loaded first, and the search for
-  such a change finds one exactly when there is one.
-- Within a run, a batch that was received stays known by the same fingerprint, even once all its
-  changes are made and dropped, and is never stored again. No unfinished change is dropped.
-- No path in a stored batch names the whole tree or has an empty, `.` or `..` name in it, and no move
-  goes into itself. A batch isn't taken if reading or checking one of its articles failed.
+- A late batch is never taken if a later change has gone ahead where it has work, whatever the index
+  said, and even if it was abandoned. This is proved for the later changes that the run has loaded.
+  That it loads them all, including those finished since a batch was abandoned, is only tested.
+- A batch that was received stays known, even once all its changes are made, and is never taken again.
+  No unfinished change is forgotten.
+- No path in a batch that's taken names the whole tree or has an empty, `.` or `..` name in it, and no
+  move goes into itself.
+- A batch isn't taken once one of its files has failed a read or a check. That every file is checked,
+  and that a good batch is taken, are only tested.
 
 **When entries are given out:**
-- A change's progress is saved only after the entries written so far have been synced. Entries are
-  published only while no change is marked as started. That the others are really in the tree by then
+- The log is synced before a change's progress is saved. That the change's entries are in it by then
   is only tested.
+- Entries are given out only while no change is recorded as half made.
 - A run gives each new entry the next number, and never lowers the last number given out.
-- `log --after N` starts right after N or not at all. `log` changes no file and takes no lock.
+- `log --after N` prints nothing if entries above N were trimmed, or N is past the last number. That it
+  otherwise starts right after N and skips none isn't proved, but is checked on every call.
+- `log` changes no file and takes no lock.
 
-**In a model of the tree,** from any baseline:
+**In a model of the tree,** from any baseline, with the program's own rule for which changes are skipped:
 - If overlapping changes have their turns in the publisher's order, the tree is always what the
   changes so far would make in order. Once all have had a turn, it's the in-order tree.
 - Going ahead of missing batches that keep to the index makes that same tree, and so does taking a
-  late batch that hasn't been overtaken.
+  late batch if no later change has gone ahead where it has work.
 - In both cases, the older changes never put anything back where a withdrawal went ahead.
 
 ## What's only tested
-Each proof about the program covers one run, and stops at the calls that read or write files.
 - That the runs add up to a history in which overlapping changes are in order, and that the disk does
   what the model says. Drawn feeds start from a baseline, their index comes late, changes and lies,
   and their batches come in groups, twice or damaged. After each run the tree and the refusals are
@@ -187,7 +193,7 @@ Each proof about the program covers one run, and stops at the calls that read or
 - That a run loads what the last one saved, and finishes an interrupted round without making a change
   twice. Kills, power cuts and disk failures are simulated at the file operations of fixed batches,
   and at a sample of those of drawn ones. test/large.py also kills the real program.
-- That the status prints those lists, with a heading for each gap. Its whole text is compared with a
+- That the status prints each missing batch, and what it blocks. Its whole text is compared with a
   plain version's on drawn feeds.
 - That a run makes the changes that it chose, and needs no more rounds of disk syncs for a batch than
   the order of its changes calls for.
@@ -206,9 +212,9 @@ Each proof about the program covers one run, and stops at the calls that read or
 - On fixed cases alone: the rest of the formats, `--path`, an older version's database, that links
   aren't followed, two runs at once and the watcher.
 
-Checksums are checked at run time, and `log` checks that each entry's number is the next. Also checked
-is whether the index told the truth where it mattered, by the search above, since nothing can be proved
-about what a publisher sends.
+Nothing can be proved about what a publisher sends. So each batch is checked as it's taken, against its
+checksums and against the changes that have gone ahead. A held article isn't checked again when it goes
+into the tree.
 
 On a four-core virtual machine, catching up on a million changes in 500 batches took 53 seconds and
 480 MB. A large article is copied in pieces, but unfinished changes are all kept in memory. That was
