@@ -1,11 +1,7 @@
 # Notes
 
 ## Open questions for the owner
-- **What if an abandoned batch turns up after a later change has gone ahead where it has work?** The
-  ticket says to make its changes, but that could bring back a withdrawn article, or put old text over
-  new, against rules 1 and 2. Those outrank it, so the batch is refused whole and stays abandoned, until
-  it's sent without the changes that overlap. That includes an overlap that happens to be harmless, as
-  when both withdraw one article. Would you rather have the rest of such a batch, and give up rule 1?
+None.
 
 ## Rules that must always hold
 1. Once every batch has arrived, my tree is exactly what applying them in order would have made.
@@ -58,8 +54,10 @@
 - A batch is received once a run has taken it. So one that's only in the feed can be abandoned, and
   doesn't count as a later batch. An abandoned batch isn't missing, and has a status line of its own.
 - `abandon` doesn't wake `watch`, whose next pass comes when something arrives in the feed.
-- An abandoned batch that turns up takes its old place in the order. So an earlier missing batch can
-  hold its changes, and later ones that haven't been made yet wait behind those.
+- An abandoned batch that turns up is refused whole for any overlap with a later change that has gone
+  ahead, even a harmless or skipped one.
+- Otherwise it takes its old place in the order. So an earlier missing batch can hold its changes, and
+  later ones that haven't been made yet wait behind those.
 - Runs on one database take turns, apart from `log`. `watch` holds it only while it's applying, goes on
   after a refused batch, and exits with 2 if the disk fails or the feed is removed. If the feed's path
   comes to lead to another folder, as when a link is changed, it follows that one within a few seconds.
