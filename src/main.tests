@@ -1433,3 +1433,77 @@ test "an abandoned batch isn't taken if what went ahead of it can't be read" wit
     expect articles() == "cell/1.xml=first lancet/2.xml=new"
   })
 }
+
+// Batch 2 replaces the article z, and waits for batch 1.
+fn with_article_held(scene: fn()) {
+  with_database("1 z\n", () => {
+    write_file("db/tree/z", "old")
+    deliver(2, "replace z new")
+    expect run_apply() == CommandResult { stdout: "batch 2: received\n" }
+    scene()
+  })
+}
+
+const held_copy = "db/state/batches/2/0"
+
+const deliver_again = "backfill: {held_copy}: damaged, so deliver batch 2 again\n"
+
+type Damage = cut_short | altered | grown | gone | a_folder | a_link
+
+fn damage(path: Str, how: Damage) {
+  contents = read_file(path) else panic("only files are damaged")
+  match how {
+    :cut_short => write_file(path, contents[..contents.size - 1])
+    :altered => write_file(path, contents.upper_ascii())
+    :grown => write_file(path, "{contents}\n")
+    :gone => remove_file(path)
+    :a_folder => {
+      remove_file(path)
+      write_file("{path}/inside", contents)
+    }
+    :a_link => {
+      remove_file(path)
+      on_disk(top => file_details.make_symlink_below(top, path, "changes"))
+    }
+  }
+}
+
+// Does something to the machine's files, between two runs.
+fn on_disk(work: fn(io.Folder) fails io.Error) {
+  main_host().run_function(() => {
+    work(io.Folder.open_to_edit(".")) catch e { panic("it can't be set up: {e}") }
+  })
+}
+
+test "a held article that's damaged or gone is taken from the feed" with scenarios {
+  with_article_held(() => {
+    damage(held_copy, each(Damage.all))
+    deliver(1, "")
+    expect run_apply()
+      == CommandResult { stdout: "batch 1: received\nbatch 2: 1 applied, 0 skipped, 0 held\n" }
+    expect articles() == "z=new" and log_lines() == ["1 batch 2: replaced z"]
+  })
+}
+
+test "unless the feed has its batch intact, a damaged article stops each run until it has"
+    with scenarios {
+  with_article_held(() => {
+    expect run_abandon(1) == abandoned(1)
+    damage(held_copy, each(Damage.all))
+    match each("absent", "different", "new", "changes") {
+      "absent" => on_disk(top => top.remove_tree("feed/2"))
+      "different" => deliver(2, "replace z other")
+      file => damage("feed/2/{file}", :altered)
+    }
+
+    for _ in 0..2 {
+      run = run_apply()
+      expect run.exit_code == 2 and run.stdout == "" and run.stderr.ends_with(deliver_again)
+      expect articles() == "z=old" and log_lines().is_empty()
+    }
+
+    deliver(2, "replace z new")
+    expect run_apply() == CommandResult { stdout: "batch 2: 1 applied, 0 skipped, 0 held\n" }
+    expect articles() == "z=new" and log_lines() == ["1 batch 2: replaced z"]
+  })
+}
