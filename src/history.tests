@@ -59,6 +59,16 @@ pub fn History.baseline_files(self) -> List<(Text, Text)> {
   })
 }
 
+// Returns all that a tree's listing could rightly say is at a path.
+pub fn History.texts(self) -> List<Text> {
+  var texts: List<Text> = [model.folder]
+  for step in @baseline + @batches.flat_map(batch => batch.edits) {
+    if step is :add(_, text) | :replace(_, text) { texts.push(text) }
+  }
+
+  texts
+}
+
 // The publisher does a few things between two runs.
 pub fn History.publish_more(edit self) {
   @is_index_bad = @rng.below(12) == 0

@@ -1507,3 +1507,68 @@ test "unless the feed has its batch intact, a damaged article stops each run unt
     expect articles() == "z=new" and log_lines() == ["1 batch 2: replaced z"]
   })
 }
+
+// Returns the path of each file that's in a batch's slot.
+fn held_copies() -> List<Text> {
+  database_files().keys().sorted().filter(path => {
+    path.split('/').list() is ["db", "state", "batches", _, slot] and slot.to_int() is not none
+  })
+}
+
+// Returns the batch that a run asked to have delivered again.
+fn wanted_again(run: CommandResult) -> Int? {
+  (try run.stderr.cut_text("damaged, so deliver batch ").1).trim_suffix(" again\n").to_int()
+}
+
+test "whatever happens to held articles, the tree only ever gets the text that was sent" (seed: u64)
+    with scenarios {
+  set_time_limit(300s)
+  with_history(seed, (edit drawn) => {
+    var rng = random.new(seed)
+    begin_history(edit drawn)
+    _ = simulate(() => run_apply())
+    power_loss()
+    for path in held_copies() {
+      if rng.below(3) > 0 { damage(path, Damage.all[rng.below(Damage.all.size)]) }
+    }
+
+    // Some of the batches that were received have left the feed, until they're asked for.
+    drawn.publish_all()
+    var absent = database_files()
+      .keys()
+      .filter_map(
+        path => (try path.strip_prefix("db/state/batches/")).strip_suffix("/changes")?.to_int()
+      )
+    absent.retain(_ => rng.below(2) == 0)
+    sent = drawn.texts()
+    loop {
+      write_feed(drawn)
+      for number in absent { on_disk(top => top.remove_tree("feed/{number}")) }
+      run = run_apply()
+      for entry in whole_tree() { expect sent.has(entry.cut('=').1 else "") }
+      if run.exit_code == 0 { break }
+
+      for number in outcome_of(run).refused { drawn.resend_cautiously(number) }
+      if run.exit_code != 1 {
+        expect run.exit_code == 2 and wanted_again(run) is some(number) and absent.has(number)
+        absent.retain(number => number != wanted_again(run))
+      }
+    }
+
+    expect whole_tree() == drawn.tree_in_order()
+    expect log_model.is_log_of(log_lines(), drawn.turns_in_order())
+  })
+}
+
+test "wherever a run failed, an article that's then damaged isn't taken for one that went in"
+    with scenarios {
+  set_time_limit(300s)
+  with_article_held(() => {
+    _ = run_abandon(1)
+    _ = simulate(() => run_apply())
+    power_loss()
+    for path in held_copies() { damage(path, each(Damage.altered, Damage.gone)) }
+    expect run_apply().exit_code == 0
+    expect articles() == "z=new" and log_lines() == ["1 batch 2: replaced z"]
+  })
+}
