@@ -21,6 +21,7 @@ None.
 10. Abandoning a batch releases nothing that another missing batch could affect.
 11. Once `abandon` has printed its line, no crash, power cut or simultaneous run makes me wait for
     that batch again.
+12. An article enters my tree only with the text that its publisher sent.
 
 ## Other rules
 - A folder's move waits while a missing batch has work inside it, and so does every later change under
@@ -29,6 +30,12 @@ None.
   tree, even one that a late batch adds after the withdrawal was received.
 - A late batch that goes outside its branches in the index is refused whole if a later change has gone
   ahead there, and stays missing until it's sent without that change. Otherwise it's taken as usual.
+- A held article is checked when its change is due to be made, so damage to one whose change is still
+  waiting, or is skipped, stops nothing. An article that goes in during the run that received it is
+  checked just once, as it's copied. One that an older version was holding only has to be there.
+- A batch in the feed is intact if it's the one that was received, and `changes` and every file that it
+  names match their checksums. All of that batch's damaged copies are then mended at once.
+- A run that stops for a damaged article first logs the changes that it has made. `watch` stops too.
 - Batches are numbered without gaps from 1, or from `--first`. Lower numbers in the feed are ignored.
 - `7` and `007` are the same batch. Any name in the feed that isn't a number below 2^63 - 1, or
   `index`, is ignored.

@@ -66,7 +66,7 @@ db/tree/cell/1.xml
 
 ## The feed
 The feed is only read. Its files can be copied in by any tool and in any order, and a batch can be
-deleted from it once it has been received. In `index` and `changes`, words are quoted as in a shell,
+deleted from it once it has been received, if it can be sent again should a held article be damaged. In `index` and `changes`, words are quoted as in a shell,
 and `#` begins a comment.
 
 - **`index`** has a line for each batch: its number, and then the branches that it will touch, by the
@@ -91,6 +91,17 @@ A slash at the end of a path means nothing, and a move's TO is always the whole 
 To start from a baseline, put it in DATABASE/tree before `init`. After that, others may only read the
 tree. Keep the database on one file system, which tells upper case from lower. `watch` uses inotify,
 so for a feed that another machine writes over NFS, run `apply` on a timer.
+
+## A damaged article
+The database keeps its own copy of a held article, and checks it before it goes into the tree. If the
+copy is damaged or gone, and the feed has that batch intact, the article is taken from there without a
+word. Otherwise each run stops with 2 when that change is due, until you put the batch back in the feed:
+
+```text
+backfill: db/state/batches/2/0: damaged, so deliver batch 2 again
+```
+A version from before this check can't read the batches that this one receives, so restart any older
+`watch`.
 
 ## A lost batch
 `backfill abandon db 2` records that you've stopped waiting for batch 2. From then on it blocks nothing,
@@ -148,6 +159,8 @@ Two changes overlap if a path of one is at, above or below a path of the other.
   index. None goes ahead of an older waiting change that it overlaps.
 - A change is held only for one of those reasons, and none that has had its turn is chosen again.
 - Changes that are made together never overlap, and are recorded as started before the tree is touched.
+- Before any of them is made, skipped or logged, the check of their articles has been run and hasn't
+  failed. That it finds the damage is only tested.
 - A missing batch is found to block exactly the changes that it would hold if no other were missing.
   Every held change is blocked by some missing batch.
 
@@ -206,6 +219,8 @@ Two changes overlap if a path of one is at, above or below a path of the other.
   leaves the tree and the log alone. On drawn feeds, batches are abandoned and then turn up, and the
   tree, the log and the status are compared with a plain version's. test/long_abandoned.py checks that
   half a million changes since don't slow a run down, and still count when the batch turns up.
+- That a damaged copy of an article is noticed and mended. On drawn feeds, copies are damaged in six
+  ways after a run that may have failed, and the tree may only ever have text that was sent.
 - That `trim` forgets just what it's asked to, and that a reader gets all that's kept after its number.
   Runs and trims are drawn, and fixed ones are interrupted or run at once. test/long_log.py checks that
   two million entries and a stalled reader don't slow a run down.
@@ -213,8 +228,7 @@ Two changes overlap if a path of one is at, above or below a path of the other.
   aren't followed, two runs at once and the watcher.
 
 Nothing can be proved about what a publisher sends. So each batch is checked as it's taken, against its
-checksums and against the changes that have gone ahead. A held article isn't checked again when it goes
-into the tree.
+checksums and against the changes that have gone ahead.
 
 On a four-core virtual machine, catching up on a million changes in 500 batches took 53 seconds and
 480 MB. A large article is copied in pieces, but unfinished changes are all kept in memory. That was

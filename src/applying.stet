@@ -6,11 +6,14 @@
 import ./backlog { Backlog }
 import ./database { Database }
 import ./events { Event }
+import ./feed { Feed }
+import ./held { Copies, Damaged }
 import ./plan { Round }
 import ./tree { Tree }
 
-pub fn finish_interrupted(edit db: Database) {
+pub fn finish_interrupted(edit db: Database, source: Feed) {
   claim if succeeds { db.received.is_at_rest() }
+  claim before finish(_, _, round) { last Copies.check(round: round) returned _ }
 
   articles = db.open_tree()
   numbers = db.received.open.keys()
@@ -23,6 +26,7 @@ pub fn finish_interrupted(edit db: Database) {
     if started.is_empty() { continue }
 
     round = Round { batch: number, positions: started }
+    Copies.open(db, number).check(db, articles, source, round)
     if not db.had_log(number) { record_remainder(edit db, articles, round) }
     finish(edit db, articles, round)
     db.save_progress(number)
@@ -47,9 +51,12 @@ fn record_remainder(edit db: Database, articles: Tree, round: Round) {
   db.save_progress(round.batch)
 }
 
-pub fn apply_ready(edit db: Database, rounds: [Round]) {
+pub fn apply_ready(edit db: Database, source: Feed, rounds: [Round]) {
   proved require every round in rounds { round.is_independent(db.received) }
   proved require db.received.is_at_rest()
+
+  // No change is made, skipped or logged until its round's articles have passed their check.
+  claim before make_round(_, _, round) { last Copies.check(round: round) returned _ }
 
   articles = db.open_tree()
   for batch_rounds in rounds.chunks_by(round => round.batch) {
@@ -57,7 +64,15 @@ pub fn apply_ready(edit db: Database, rounds: [Round]) {
 
     number = batch_rounds[0].batch
     var applied = 0, skipped = 0
+    copies = Copies.open(db, number)
     for round in batch_rounds {
+      copies.check(db, articles, source, round) catch Damaged(damaged) {
+        // It may be long until a run gets further, so the log catches up with the tree.
+        db.save_progress(number)
+        db.publish_log()
+        fail damaged
+      }
+
       count = make_round(edit db, articles, round)
       applied += count
       skipped += round.positions.size - count
@@ -65,8 +80,8 @@ pub fn apply_ready(edit db: Database, rounds: [Round]) {
 
     db.save_progress(number)
     db.publish_log()
-    held = db.received.batch(number).unfinished()
-    Console.print("batch {number}: {applied} applied, {skipped} skipped, {held} held")
+    left = db.received.batch(number).unfinished()
+    Console.print("batch {number}: {applied} applied, {skipped} skipped, {left} held")
   }
 }
 
@@ -93,7 +108,6 @@ fn make_round(edit db: Database, articles: Tree, round: Round) -> Int {
   // No two of them overlap, which is why they can be repeated after a crash.
   claim before Tree.carry_out(_, jobs, _) { tree.are_independent(jobs) }
 
-  slots = db.open_slots(round.batch)
   var started = List<Size>()
   for turn, at in round.positions {
     invariant has_same_changes(db.received, old db.received)
@@ -117,11 +131,6 @@ fn make_round(edit db: Database, articles: Tree, round: Round) -> Int {
       db.record(round.batch, skip)
       db.mark(round.batch, at, :done)
       continue
-    }
-
-    // Once the change has started, an empty slot will mean that it has been made.
-    if job.change.file() is not none and not slots.exists(job.slot) {
-      fail slots.error(job.slot, :missing)
     }
 
     articles.each_event(job.change, event => db.record(round.batch, event))

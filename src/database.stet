@@ -26,7 +26,8 @@ const shelved_path = "state/shelved"
 const batches_path = "state/batches"
 const incoming_path = "state/incoming"
 
-data SavedChanges { fingerprint: Digest, changes: List<Change> }
+// `sums` has the checksum of each change's article, if it has one. Earlier versions saved none.
+data SavedChanges { fingerprint: Digest, changes: List<Change>, sums: List<Digest?>? = none }
 
 // `log_end` is past the entries of every change that has begun. The two are saved in one file, so a
 // crash keeps a change's turn and its entries together, or forgets both.
@@ -78,6 +79,7 @@ pub type Database {
   pub readonly received: Backlog,
   log: logbook.Writer,
   log_ends: Map<Int, Mark>,  // what was saved with each batch's progress, when this run began
+  just_stored: Set<Int> = Set(),
 }
 
 // Waits until no other run is using the database.
@@ -147,7 +149,7 @@ fn load_backlog(top: io.Folder) -> (Backlog, Map<Int, Mark>) {
 
   for number in stored_batches(top) {
     if not received.lacks(number) { continue }
-    SavedChanges { fingerprint, changes } = load<SavedChanges>(top, "{batch_path(number)}/changes")
+    SavedChanges { fingerprint, changes, .. } = load_changes(top, number)
     SavedProgress { progress, log_end } = load<SavedProgress>(top, "{batch_path(number)}/progress")
     if progress.size != changes.size { fail DatabaseError.damaged(top.name_of(batch_path(number))) }
     received.add(number, Batch { fingerprint, changes, progress })
@@ -161,6 +163,16 @@ fn load_backlog(top: io.Folder) -> (Backlog, Map<Int, Mark>) {
   }
 
   (received, log_ends)
+}
+
+fn load_changes(top: io.Folder, number: Int) -> SavedChanges {
+  path = "{batch_path(number)}/changes"
+  saved = load<SavedChanges>(top, path)
+  if saved.sums is some(sums) and sums.size != saved.changes.size {
+    fail DatabaseError.damaged(top.name_of(path))
+  }
+
+  saved
 }
 
 fn load<T: Bytes<Anywhere> + Owned>(top: io.Folder, path: Str) -> T {
@@ -179,6 +191,7 @@ pub fn Database.store<E>(
   edit self,
   number: BatchNumber,
   take batch: Batch,
+  take sums: List<Digest?>,
   copy_article: fn(Branch, io.File) fails E,
 ) {
   proved require @received.lacks(number) or @received.is_abandoned(number)
@@ -207,7 +220,7 @@ pub fn Database.store<E>(
   }
 
   fingerprint = batch.fingerprint else panic("a batch that has arrived has one")
-  saved = SavedChanges { fingerprint, changes: batch.changes }
+  saved = SavedChanges { fingerprint, changes: batch.changes, sums }
   incoming.save("changes", bytes.encode(saved), durable: false)
   incoming.save(
     "progress",
@@ -216,6 +229,7 @@ pub fn Database.store<E>(
   )
   incoming.sync_tree()
   @top.rename(incoming_path, batch_path(number))
+  @just_stored.add(number)
   @received.add(number, batch)
 }
 
@@ -266,6 +280,15 @@ pub fn Database.publish_log(edit self) {
 
 // Opens the folder that has a slot for each of a batch's changes.
 pub fn Database.open_slots(self, number: Int) -> io.Folder { @top.subfolder(batch_path(number)) }
+
+// Returns the checksums of a batch's articles, unless this run checked those as it copied them in.
+pub fn Database.sums_to_check(self, number: Int) -> List<Digest?>? {
+  if @just_stored.has(number) { none } else { load_changes(@top, number).sums }
+}
+
+pub fn Database.has_started(self, number: Int, at: Size) -> Bool {
+  @received.batch(number).progress[at] is :started
+}
 
 pub fn Database.job(self, number: Int, at: Size) -> Job {
   Job { change: @received.batch(number).changes[at], slot: slot_name(at) }
@@ -319,7 +342,7 @@ pub fn Database.recall_after(edit self, number: Int) {
     }
 
     if later > number and @received.batch(later).is_shelved {
-      @received.recall(later, load<SavedChanges>(@top, "{batch_path(later)}/changes").changes)
+      @received.recall(later, load_changes(@top, later).changes)
     }
   }
 }

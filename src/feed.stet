@@ -20,6 +20,7 @@ pub type Unusable =
   | bad_sum_line(Int)
   | unlisted(Branch)
   | mismatch(Branch)
+  | no_intact_copy
 
 Unusable is Shown {
   fn text(self) -> Text {
@@ -29,6 +30,7 @@ Unusable is Shown {
       :bad_sum_line(number) => "{sums_name}, line {number}: expected a checksum and a file's name"
       :unlisted(file) => "{branches.quoted(file)} isn't in {sums_name}"
       :mismatch(file) => "{branches.quoted(file)} doesn't match its checksum"
+      :no_intact_copy => "the feed has no intact copy"
     }
   }
 }
@@ -78,6 +80,26 @@ pub fn Feed.open_batch(self, name: Str) -> Delivery {
   Delivery { folder, sums }
 }
 
+// Finds a batch that was received before, with all that it needs still as it was then.
+pub fn Feed.find_intact(self, number: BatchNumber, known: Digest) -> Delivery {
+  for (listed_number, name) in @list_batches() {
+    if listed_number != number { continue }
+    {
+      delivery = @open_batch(name)
+      if not delivery.has_fingerprint(known) { continue }
+      for file in needed_files(delivery.parse_changes()) {
+        delivery.read_file(file, _ => {})
+      }
+
+      return delivery
+    } catch Unusable(_) {
+      continue
+    }
+  }
+
+  fail Unusable.no_intact_copy
+}
+
 // Reads a line as sha256sum writes it. One that begins with a backslash has its name's doubled.
 fn parse_sum(line: Str) -> (Branch, Digest)? {
   (hex, some(rest)) = line.trim_prefix("\\").cut(' ') else return none
@@ -93,14 +115,16 @@ fn parse_sum(line: Str) -> (Branch, Digest)? {
 
 // Two deliveries have the same fingerprint if their changes, and the files that those name, are the
 // same. Other files don't count, since a batch can be taken before they're listed.
-pub fn Delivery.fingerprint(self, listed: [Change]) -> Digest {
+pub fn Delivery.fingerprint(self, listed: [Change]) -> Digest { @hash_sums(needed_files(listed)) }
+
+fn needed_files(listed: [Change]) -> List<Branch> {
   var needed = Set<Branch>()
   needed.add([changes_name])
   for change in listed {
     if change.file() is some(file) { needed.add(file) }
   }
 
-  @hash_sums(needed.keys())
+  needed.keys()
 }
 
 // Trying every listed file first saves reading the changes, if there are no other files. It also
@@ -112,11 +136,15 @@ pub fn Delivery.has_fingerprint(self, known: Digest) -> Bool {
 fn Delivery.hash_sums(self, files: [Branch]) -> Digest {
   var hash = Sha256.new()
   for file in files.sorted() {
-    hash.add(@sums.get(file) else fail Unusable.unlisted(file))
+    hash.add(@sum_of(file))
     hash.add("{branches.path(file)}\n")
   }
 
   hash.digest()
+}
+
+pub fn Delivery.sum_of(self, file: Branch) -> Digest {
+  @sums.get(file) else fail Unusable.unlisted(file)
 }
 
 // Returns the batch's changes, once every file that they need has at least begun to arrive.

@@ -15,6 +15,7 @@ import ./backlog { CantAbandon }
 import ./branches
 import ./database { Database, DatabaseError }
 import ./feed { Feed }
+import ./held { Damaged }
 import ./index { BatchNumber, Index }
 import ./logbook { EntryNumber, LogError }
 import ./plan { Plan }
@@ -59,12 +60,12 @@ fn apply(database_path: Path, feed_path: Path) -> u8 {
 
   source = Feed.open(feed_path)
   var db = Database.open(database_path)
-  applying.finish_interrupted(edit db)
+  applying.finish_interrupted(edit db, source)
 
   took_all = receiving.receive_all(edit db, source)
   announced = read_index(source)
   exit_code: u8 = if took_all and announced is not none { 0 } else { 1 }
-  applying.apply_ready(edit db, plan.ready_rounds(db.received, announced else Index.new()))
+  applying.apply_ready(edit db, source, plan.ready_rounds(db.received, announced else Index.new()))
   db.settle()
   db.shelve()
   exit_code
@@ -138,6 +139,7 @@ fn main() -> u8 {
     message = match e {
       io.Error(fault) => fault.unquoted()
       DatabaseError(fault) => "{fault}"
+      Damaged(fault) => "{fault}"
       CantAbandon(reason) => "{reason}"
       LogError(fault) => "{fault}"
     }

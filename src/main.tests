@@ -6,8 +6,10 @@ import server/scenarios {
   CommandResult, check_all_or_nothing, check_concurrent, power_loss, main_host, read_file,
   remove_file, run_command, start_command, becomes_true, write_file,
 }
+import sha256
 import tasks
-import ./backlog { Progress }
+import ./backlog { Digest, Progress }
+import ./changes { Change }
 import ./history { History, Outcome }
 import ./log_model
 import ./model
@@ -299,9 +301,10 @@ test "a held article that has been lost isn't taken for one that was applied" wi
     deliver(2, "add a/1 first")
     _ = run_apply()
     remove_file("db/state/batches/2/0")
+    on_disk(top => top.remove_tree("feed/2"))
     deliver(1, "")
-    result = run_apply()
-    expect result.exit_code == 2 and result.stderr.contains("db/state/batches/2/0: no such file")
+    expect run_apply()
+      == CommandResult { exit_code: 2, stdout: "batch 1: received\n", stderr: deliver_again }
   })
 }
 
@@ -1570,5 +1573,62 @@ test "wherever a run failed, an article that's then damaged isn't taken for one 
     for path in held_copies() { damage(path, each(Damage.altered, Damage.gone)) }
     expect run_apply().exit_code == 0
     expect articles() == "z=new" and log_lines() == ["1 batch 2: replaced z"]
+  })
+}
+
+test "a damaged article only stops a run when it's due to go in, and what went before is logged"
+    with scenarios {
+  with_database("", () => {
+    deliver(2, "replace absent unused\nadd a first\nreplace a second")
+    _ = run_apply()
+    for slot in [0, 2] { damage("db/state/batches/2/{slot}", :altered) }
+    on_disk(top => top.remove_tree("feed/2"))
+    expect run_apply() == CommandResult {}
+
+    _ = run_abandon(1)
+    expect run_apply().stderr.contains("db/state/batches/2/2: damaged")
+    expect articles() == "a=first"
+    expect log_lines()
+      == ["1 batch 2: skipped replace absent: nothing is there", "2 batch 2: added a"]
+
+    deliver(2, "replace absent unused\nadd a first\nreplace a second")
+    expect run_apply() == CommandResult { stdout: "batch 2: 1 applied, 0 skipped, 0 held\n" }
+  })
+}
+
+test "whatever fails while a copy is mended, the article goes in once, as it was sent"
+    with scenarios {
+  set_time_limit(300s)
+  with_article_held(() => {
+    _ = run_abandon(1)
+    damage(held_copy, :altered)
+    _ = simulate(() => run_apply())
+    power_loss()
+    expect run_apply().exit_code == 0
+    expect articles() == "z=new" and log_lines() == ["1 batch 2: replaced z"]
+  })
+}
+
+// A batch's changes, as they were saved before their articles' checksums were.
+data OldChanges { fingerprint: Digest, changes: List<Change> }
+
+OldChanges is Bytes { is_saved = true }
+
+test "an article that an older version was holding goes in, and is taken from the feed if it's gone"
+    with scenarios {
+  with_article_held(() => {
+    listed = changes.parse("replace z new")
+    sums = concat([sha256.sha256("replace z new"), "changes\n", sha256.sha256("new"), "new\n"])
+    saved = OldChanges { fingerprint: sha256.sha256(sums), changes: listed }
+    write_file("db/state/batches/2/changes", bytes.encode(saved))
+    if each(true, false) {
+      damage(held_copy, :gone)
+    } else {
+      on_disk(top => top.remove_tree("feed/2"))
+    }
+
+    _ = run_abandon(1)
+    expect run_apply() == CommandResult { stdout: "batch 2: 1 applied, 0 skipped, 0 held\n" }
+    expect articles() == "z=new"
   })
 }

@@ -78,7 +78,8 @@ fn receive(edit db: Database, source: Feed, number: BatchNumber, name: Str) {
     fail Refusal.overtaken(later)
   }
 
-  db.store(number, Batch.new(delivery.fingerprint(listed), listed), (file, article) => {
+  sums = listed.map(change => change.file().map(file => delivery.sum_of(file)))
+  db.store(number, Batch.new(delivery.fingerprint(listed), listed), sums, (file, article) => {
     delivery.read_file(file, piece => article.add(piece))
   })
 

@@ -5,7 +5,7 @@ import ./branches { Branch }
 import ./changes { Change, Obstacle, Site }
 import ./events { Event }
 
-pub type Tree { top: io.Folder }
+pub type Tree { pub readonly top: io.Folder }
 
 pub fn Tree.new(take top: io.Folder) -> Tree { Tree { top } }
 
