@@ -1632,3 +1632,32 @@ test "an article that an older version was holding goes in, and is taken from th
     expect articles() == "z=new"
   })
 }
+
+// Does what `cp -al db trial` does.
+fn link_database() {
+  on_disk(top => {
+    top.make_folders("trial")
+    for entry in top.walk("db", _ => true) {
+      if entry.stat.kind is :folder {
+        top.make_folders("trial/{entry.name}")
+      } else {
+        file_details.make_hard_link_in(top, "db/{entry.name}", "trial/{entry.name}")
+      }
+    }
+  })
+}
+
+test "a hard-linked copy has a log of its own" with scenarios {
+  with_database("", () => {
+    deliver(1, "add a f")
+    _ = run_apply()
+    link_database()
+    deliver(2, "add b f")
+    _ = run_apply()
+    deliver(2, "add c f")
+    expect run_command("apply trial feed").exit_code == 0
+
+    expect log_lines() == ["1 batch 1: added a", "2 batch 2: added b"]
+    expect run_command("log trial").stdout == "1 batch 1: added a\n2 batch 2: added c\n"
+  })
+}
