@@ -1661,3 +1661,72 @@ test "a hard-linked copy has a log of its own" with scenarios {
     expect run_command("log trial").stdout == "1 batch 1: added a\n2 batch 2: added c\n"
   })
 }
+
+// Returns the name and bytes of each file in a folder, however many other names it has.
+fn files_in(folder: Str) -> List<(Text, List<u8>)> {
+  main_host().run_function(() => {
+    {
+      top = io.Folder.open_to_read(".").subfolder(folder)
+      top
+        .walk("", _ => true)
+        .filter(entry => entry.stat.kind is not :folder)
+        .map(entry => (entry.name, top.read(entry.name)))
+    } catch e {
+      panic("it can't be read: {e}")
+    }
+  })
+}
+
+test "whatever is run on a database, and whatever fails, no byte of a hard-linked copy changes" (
+  seed: u64,
+) with scenarios {
+  set_time_limit(300s)
+  with_history(seed, (edit drawn) => {
+    var rng = random.new(seed)
+    begin_history(edit drawn)
+    is_copied_first = rng.below(2) == 0
+    if not is_copied_first { _ = simulate(() => run_apply()) }
+    power_loss()
+    link_database()
+    copied = files_in("trial")
+
+    if is_copied_first { _ = simulate(() => run_apply()) }
+    for _ in 0..3 {
+      drawn.publish_more()
+      write_feed(drawn)
+      commands: List<Text> = [
+        "init db --first {drawn.first}",
+        "trim db 1",
+        "abandon db {drawn.first}",
+      ]
+      _ = run_command(commands[rng.below(commands.size)])
+      for path in held_copies() {
+        if rng.below(4) == 0 { damage(path, :gone) }
+      }
+
+      _ = run_apply()
+      expect files_in("trial") == copied
+    }
+  })
+}
+
+test "a database and its hard-linked copy go their own ways, even at once and whatever fails"
+    with scenarios {
+  set_time_limit(300s)
+  with_database("", () => {
+    deliver(1, "add a f")
+    _ = run_apply()
+    link_database()
+    deliver(2, "add b f")
+    for (name, contents) in batch_files("remove a") { write_file("other/2/{name}", contents) }
+
+    commands: List<Text> = ["apply db feed", "apply trial other"]
+    _ = simulate(() => tasks.map_index(commands.size, at => run_command(commands[at])))
+    power_loss()
+    for command in commands { expect run_command(command).exit_code == 0 }
+    expect log_lines() == ["1 batch 1: added a", "2 batch 2: added b"]
+    expect run_command("log trial").stdout == "1 batch 1: added a\n2 batch 2: withdrawn a\n"
+    expect files_in("db/tree").map(file => file.0) == ["a", "b"]
+      and files_in("trial/tree").is_empty()
+  })
+}
