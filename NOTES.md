@@ -22,6 +22,7 @@ None.
 11. Once `abandon` has printed its line, no crash, power cut or simultaneous run makes me wait for
     that batch again.
 12. An article enters my tree only with the text that its publisher sent.
+13. A run on one database never changes another's tree, status or log.
 
 ## Other rules
 - A folder's move waits while a missing batch has work inside it, and so does every later change under

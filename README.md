@@ -92,6 +92,12 @@ To start from a baseline, put it in DATABASE/tree before `init`. After that, oth
 tree. Keep the database on one file system, which tells upper case from lower. `watch` uses inotify,
 so for a feed that another machine writes over NFS, run `apply` on a timer.
 
+## Copying a database
+Copy the whole folder between runs, by `cp -a db trial`, or by `cp -al db trial` to share the files
+through hard links. To keep `apply` and `watch` waiting meanwhile, write `flock db cp -al db trial`.
+The copy goes on as a separate database. After `cp -al`, the first of the two to add an entry copies
+the log, so it needs room for that.
+
 ## A damaged article
 The database keeps its own copy of a held article, and checks it before it goes into the tree. If the
 copy is damaged or gone, and the feed has that batch intact, the article is taken from there without a
@@ -221,6 +227,7 @@ Two changes overlap if a path of one is at, above or below a path of the other.
   half a million changes since don't slow a run down, and still count when the batch turns up.
 - That a damaged copy of an article is noticed and mended. On drawn feeds, copies are damaged in six
   ways after a run that may have failed, and the tree may only ever have text that was sent.
+- That a run changes no byte of a hard-linked copy, on drawn feeds and through failures.
 - That `trim` forgets just what it's asked to, and that a reader gets all that's kept after its number.
   Runs and trims are drawn, and fixed ones are interrupted or run at once. test/long_log.py checks that
   two million entries and a stalled reader don't slow a run down.

@@ -6,6 +6,7 @@
 // An entry is written before its change is made, and published afterwards. Published bytes never
 // change, so a reader needs no lock. Neither file is made until there's an entry.
 import bytes { Bytes }
+import file_details
 import io
 import json { Json }
 import ./events { Event }
@@ -212,9 +213,18 @@ fn open_at(state: io.Folder, end: Mark) -> io.File {
   }
 
   if end == beginning { state.save(log_name, heading(beginning)) }
+  unshare(state)
   log = LogFile(state.open_to_write(log_name, create: false))
   log.file.resize(log.position(end))
   take log.file
+}
+
+// The log is the only file that's written in place. If it has another name, as after `cp -al`, that
+// is another database's, so this one takes a copy.
+fn unshare(state: io.Folder) {
+  log = state.open(log_name)
+  if file_details.metadata_of(log).links == 1 { return }
+  state.save_with(log_name, add => log.read_with(piece => add(piece)))
 }
 
 // Makes the entries so far safe from a power cut, and returns the mark after them.

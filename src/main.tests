@@ -1644,6 +1644,8 @@ fn link_database() {
         file_details.make_hard_link_in(top, "db/{entry.name}", "trial/{entry.name}")
       }
     }
+
+    top.sync_tree()
   })
 }
 
@@ -1701,7 +1703,7 @@ test "whatever is run on a database, and whatever fails, no byte of a hard-linke
       ]
       _ = run_command(commands[rng.below(commands.size)])
       for path in held_copies() {
-        if rng.below(4) == 0 { damage(path, :gone) }
+        if rng.below(4) == 0 { on_disk(top => top.remove(path)) }
       }
 
       _ = run_apply()
