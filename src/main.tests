@@ -1732,3 +1732,57 @@ test "a database and its hard-linked copy go their own ways, even at once and wh
       and files_in("trial/tree").is_empty()
   })
 }
+
+fn set_mode(path: Str, mode: Int) {
+  require 0 <= mode <= 0o777
+
+  on_disk(top => file_details.set_metadata(top, path, mode: mode))
+}
+
+// Returns the names in the folder of the batches that aren't settled.
+fn stored_batches() -> List<Text> {
+  main_host().run_function(() => io.list_names("db/state/batches") catch e { panic("{e}") })
+}
+
+fn with_read_only_folder(scene: fn()) {
+  with_database("", () => {
+    write_file("db/tree/j/2020/1", "base")
+    set_mode("db/tree/j/2020", 0o555)
+    scene()
+  })
+}
+
+test "a folder is withdrawn and deleted, even with a read-only one inside" with scenarios {
+  with_read_only_folder(() => {
+    deliver(1, "remove j")
+    expect run_apply()
+      == CommandResult { stdout: "batch 1: received\nbatch 1: 1 applied, 0 skipped, 0 held\n" }
+    expect log_lines() == ["1 batch 1: withdrawn j/2020/1"]
+    expect whole_tree().is_empty() and stored_batches().is_empty()
+  })
+}
+
+test "a change that permissions forbid stops each run, and names its path in the tree"
+    with scenarios {
+  with_read_only_folder(() => {
+    write_file("db/tree/a", "base")
+    (change, message) = each(
+      ("add j/2020/2 f", "j/2020/2: access is denied"),
+      ("replace j/2020/1 f", "j/2020/1: access is denied"),
+      ("add j/2020/new/2 f", "j/2020/new: access is denied"),
+      ("remove j/2020/1", "j/2020/1: access is denied"),
+      ("move j/2020/1 b", "j/2020/1: access is denied, in moving it to db/tree/b"),
+      ("move a j/2020/2", "a: access is denied, in moving it to db/tree/j/2020/2"),
+    )
+
+    deliver(1, change)
+    for _ in 0..2 {
+      run = run_apply()
+      expect run.exit_code == 2 and run.stderr == "backfill: db/tree/{message}\n"
+      expect log_lines().is_empty()
+    }
+
+    set_mode("db/tree/j/2020", 0o755)
+    expect run_apply().exit_code == 0 and log_lines().size == 1
+  })
+}
