@@ -1786,3 +1786,60 @@ test "a change that permissions forbid stops each run, and names its path in the
     expect run_apply().exit_code == 0 and log_lines().size == 1
   })
 }
+
+// What becomes of batch 2's folder once its changes are made, given what became of batch 1.
+type Fate = settled | kept | shelved
+
+test "whatever can or can't be deleted of a withdrawn folder, it's logged and the runs go on" (
+  seed: u64,
+  fate: Fate,
+  is_stuck: Bool,
+) with scenarios {
+  var rng = random.new(seed)
+  folders = Set.of(List.filled_by(5, _ => "j/{model.random_path(edit rng, 1 + rng.below(3))}"))
+  with_database("1 elsewhere\n", () => {
+    for folder in folders { write_file("db/tree/{folder}/1", "withdrawn") }
+    write_file("db/tree/j/stuck", "stuck")
+    for folder in folders {
+      set_mode("db/tree/{folder}", [0o555, 0o500, 0o755][rng.below(3)])
+    }
+
+    if is_stuck {
+      main_host().edit_disk(disk => disk.denied.push("db/state/batches/2/0/stuck"))
+    }
+
+    deliver(2, "remove j")
+    if fate is :settled { deliver(1, "") }
+    if fate is :shelved {
+      write_file("feed/index", "")
+      _ = run_apply()
+      _ = run_abandon(1)
+    }
+
+    run = run_apply()
+    expect run.exit_code == 0 and run.stdout.ends_with("batch 2: 1 applied, 0 skipped, 0 held\n")
+    expect run.stderr.lines().size == if is_stuck { 1 } else { 0 }
+    expect run.stderr.contains("warning") == is_stuck
+    expect log_lines().size == folders.size + 1 and whole_tree().is_empty()
+    expect not database_files().any((_, contents) => contents == "withdrawn".bytes)
+
+    deliver(1, "")
+    deliver(3, "add j/1 new")
+    expect run_apply().exit_code == 0 and articles() == "j/1=new"
+
+    main_host().edit_disk(disk => disk.denied.clear())
+    expect run_apply() == CommandResult {} and stored_batches().is_empty()
+  })
+}
+
+test "wherever a run stopped in withdrawing a read-only folder, the next one logs and deletes it"
+    with scenarios {
+  set_time_limit(300s)
+  with_read_only_folder(() => {
+    deliver(1, "remove j")
+    _ = simulate(() => run_apply())
+    run = run_apply()
+    expect run.exit_code == 0 and run.stderr == ""
+    expect log_lines() == ["1 batch 1: withdrawn j/2020/1"] and stored_batches().is_empty()
+  })
+}
