@@ -79,3 +79,8 @@ None.
 - For `--path`, a skipped change has the paths that it names in the tree, and `.` is the whole tree.
   A PATH with an empty, `.` or `..` name in it is refused with 2.
 - To move or remove a folder, a run has to be able to list all that's below it, or it stops with 2.
+- A change that permissions forbid stops each run with 2, and names its paths in the tree. Linux also
+  forbids taking a folder out of its parent if that folder itself is read-only.
+- Read-only folders inside a withdrawn one are deleted with it. What really can't be deleted stays in
+  the database's state, with one warning for each batch in a run, and doesn't change the exit code.
+  Once no earlier batch is missing, abandoned or unfinished, each run tries again.

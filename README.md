@@ -228,6 +228,8 @@ Two changes overlap if a path of one is at, above or below a path of the other.
 - That a damaged copy of an article is noticed and mended. On drawn feeds, copies are damaged in six
   ways after a run that may have failed, and the tree may only ever have text that was sent.
 - That a run changes no byte of a hard-linked copy, on drawn feeds and through failures.
+- That a withdrawn folder is logged and deleted, with drawn modes inside it, and that a file that can't
+  be deleted stops nothing.
 - That `trim` forgets just what it's asked to, and that a reader gets all that's kept after its number.
   Runs and trims are drawn, and fixed ones are interrupted or run at once. test/long_log.py checks that
   two million entries and a stalled reader don't slow a run down.

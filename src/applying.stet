@@ -156,7 +156,7 @@ fn finish(edit db: Database, articles: Tree, round: Round) {
   articles.carry_out(jobs, slots)
 
   for job in jobs {
-    if job.change.action is :remove { slots.remove_tree(job.slot, durable: false) }
+    if job.change.action is :remove { db.empty_slot(round.batch, job.slot) }
   }
 
   for turn, at in round.positions {

@@ -11,9 +11,11 @@
 //     state/log, published      what happened to each article (see logbook.stet)
 import bytes { Anywhere, Bytes }
 import io
+import system
 import ./backlog { Backlog, Batch, Digest, Progress, Settled }
 import ./branches { Branch }
 import ./changes { Change }
+import ./deleting
 import ./events { Event }
 import ./index { BatchNumber }
 import ./logbook { EntryNumber, Mark }
@@ -80,6 +82,7 @@ pub type Database {
   log: logbook.Writer,
   log_ends: Map<Int, Mark>,  // what was saved with each batch's progress, when this run began
   just_stored: Set<Int> = Set(),
+  warned_of: Set<Int> = Set(),
 }
 
 // Waits until no other run is using the database.
@@ -100,7 +103,7 @@ pub fn Database.open(path: Path) -> Database {
   top.sync_all(folders)
 
   log = logbook.Writer(top.subfolder("state"), log_ends.values())
-  database = Database { top, lock, received, log, log_ends }
+  var database = Database { top, lock, received, log, log_ends }
   database.remove_leftovers()
   database
 }
@@ -179,10 +182,28 @@ fn load<T: Bytes<Anywhere> + Owned>(top: io.Folder, path: Str) -> T {
   bytes.try_decode<T>(top.read(path)) else fail DatabaseError.damaged(top.name_of(path))
 }
 
-fn Database.remove_leftovers(self) {
+fn Database.remove_leftovers(edit self) {
   @top.remove_tree(incoming_path, durable: false)
   for number in stored_batches(@top) {
-    if number < @received.settled.next() { @top.remove_tree(batch_path(number), durable: false) }
+    if number < @received.settled.next() { @discard(number, batch_path(number)) }
+  }
+}
+
+// Deletes what a change has withdrawn, or the article of one that was skipped.
+pub fn Database.empty_slot(edit self, number: Int, slot: Str) {
+  @discard(number, "{batch_path(number)}/{slot}")
+}
+
+// Nothing but space depends on this, so it can't stop a run. Once the batch is settled, each run
+// tries again.
+fn Database.discard(edit self, number: Int, path: Str) {
+  claim succeeds
+
+  deleting.delete(@top, path) catch e {
+    if @warned_of.has(number) { return }
+    @warned_of.add(number)
+    reason = system.unquoted_line(e.unquoted())
+    Log.line("backfill: warning: batch {number} left files that can't be deleted: {reason}")
   }
 }
 
@@ -212,7 +233,7 @@ pub fn Database.store<E>(
     source = change.file() else continue
     article = incoming.create_new(slot_name(at), none)
     copy_article(source, article) catch e {
-      @remove_leftovers()
+      @top.remove_tree(incoming_path, durable: false)
       fail e
     }
 
@@ -314,9 +335,8 @@ pub fn Database.shelve(edit self) {
 
   // A skipped change leaves its article in its slot.
   for number in numbers {
-    slots = @open_slots(number)
-    for name in slots.list_names() {
-      if name.to_int() is not none { slots.remove_tree(name, durable: false) }
+    for name in @top.list_names(batch_path(number)) {
+      if name.to_int() is not none { @empty_slot(number, name) }
     }
   }
 

@@ -21,6 +21,7 @@ import ./logbook { EntryNumber, LogError }
 import ./plan { Plan }
 import ./receiving
 import ./status
+import ./tree { DeniedMove }
 import ./watching
 
 // Applies numbered batches of changes to a tree of articles, even if they arrive out of order.
@@ -140,6 +141,7 @@ fn main() -> u8 {
       io.Error(fault) => fault.unquoted()
       DatabaseError(fault) => "{fault}"
       Damaged(fault) => "{fault}"
+      DeniedMove(fault) => "{fault}"
       CantAbandon(reason) => "{reason}"
       LogError(fault) => "{fault}"
     }

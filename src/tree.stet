@@ -112,11 +112,28 @@ pub fn Tree.has_made(self, job: Job, slots: io.Folder) -> Bool {
   }
 }
 
+// Either end of a move can be the one that forbids it.
+pub data DeniedMove { cause: io.Error, to: Text }
+
+DeniedMove is Shown {
+  fn text(self) -> Text { "{@cause.unquoted()}, in moving it to {@to}" }
+}
+
+// The system blames a rename's source for a denial, even if it was the target's folder that
+// refused.
 fn Tree.rename(self, job: Job, slots: io.Folder) {
   path = branches.path(job.change.path)
   match job.change.action {
-    :add(_) | :replace(_) => slots.rename(job.slot, path, durable: false, into: @top)
-    :move(to) => @top.rename(path, branches.path(to), durable: false)
+    :add(_) | :replace(_) => slots.rename(job.slot, path, durable: false, into: @top) catch e {
+      fail if e.reason is :denied { @top.error(path, :denied) } else { e }
+    }
+    :move(to) => @top.rename(path, branches.path(to), durable: false) catch e {
+      if e.reason is :denied {
+        fail DeniedMove { cause: e, to: @top.name_of(branches.path(to)) }
+      }
+
+      fail e
+    }
     :remove => @top.rename(path, job.slot, durable: false, into: slots)
   }
 }
