@@ -1844,3 +1844,15 @@ test "wherever a run stopped in withdrawing a read-only folder, the next one log
     expect log_lines() == ["1 batch 1: withdrawn j/2020/1"]
   })
 }
+
+test "a batch is taken if its checksums also list a file with a tab in its name" with scenarios {
+  with_database("", () => {
+    deliver(1, "add a f")
+    sums = read_file("feed/1/SHA256SUMS") else panic("it was delivered")
+    write_file("feed/1/read\tme", "notes")
+    write_file("feed/1/SHA256SUMS", sums + publisher.sum_line("read\tme", "notes"))
+    expect run_apply()
+      == CommandResult { stdout: "batch 1: received\nbatch 1: 1 applied, 0 skipped, 0 held\n" }
+    expect run_apply() == CommandResult {}
+  })
+}
