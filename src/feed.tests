@@ -97,3 +97,53 @@ test "a missing index announces nothing, and a bad one can't be used" {
   io.save("feed/index", "1 a\nx\n")
   expect Feed.open("feed").read_index() fails Unusable.bad_line("index", BadLine { number: 2, .. })
 }
+
+// Pieces of names, which together can look like the article's, `a\nb`, or like no path at all.
+table Piece       | text: Str {
+  article         | `a\nb`
+  a               | "a"
+  b               | "b"
+  n               | "n"
+  backslash       | `\`
+  line_feed       | "\n"
+  carriage_return | "\r"
+  tab             | "\t"
+  delete          | "\u{7f}"
+  space           | " "
+  star            | "*"
+  dot             | "."
+  slash           | "/"
+}
+
+// Returns a line as sha256sum writes it. Before version 9, it didn't escape a carriage return.
+fn escaped_sum_line(name: Str, contents: Str, is_old: Bool) -> Text {
+  var escaped = name.replace(`\`, `\\`).replace("\n", `\n`)
+  if not is_old { escaped = escaped.replace("\r", `\r`) }
+  "{if escaped == name { "" } else { `\` }}{sum_line(escaped, contents)}"
+}
+
+test "whatever the other listed files are called, a batch is read as it is without them" (
+  others: List<List<Piece>>,
+  is_old: Bool,
+) {
+  article = Piece.article.text
+  listed = "add a/1 '{article}'"
+  io.save("feed/1/changes", listed)
+  io.save("feed/1/{article}", "first")
+  needed = sum_line("changes", listed) + escaped_sum_line(article, "first", is_old)
+  io.save("feed/1/SHA256SUMS", needed)
+  fingerprint = fingerprint_now()
+
+  names = others.map(pieces => pieces.map(piece => piece.text).join("")) + ["a\nb", "{article}\r"]
+  unused = names
+    .filter(name => name != "" and name.trim_prefix("./").trim_suffix("/") != article)
+    .map(name => escaped_sum_line(name, "unused", is_old))
+    .join("")
+  io.save("feed/1/SHA256SUMS", each(needed + unused, unused + needed))
+  expect read_batch() == "first" and fingerprint_now() == fingerprint
+}
+
+test "checksums may have Windows line ends" {
+  io.save("feed/1/SHA256SUMS", io.read_text("feed/1/SHA256SUMS").replace("\n", "\r\n"))
+  expect read_batch() == "first"
+}
