@@ -42,6 +42,7 @@ None.
   `index`, is ignored.
 - Different contents under a number that was already received are refused, and the first ones stay.
   Only `changes` and the files that it names count, so a batch is the same with or without a readme.
+  SHA256SUMS may list other files by any name, even one that no change could have.
 - A batch with any bad line is refused whole. A move's two paths can't contain each other, and no
   change can name the whole tree.
 - A name has at most 255 bytes and no ASCII control characters. Names are compared byte for byte,

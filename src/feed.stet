@@ -69,15 +69,26 @@ pub fn Feed.open_batch(self, name: Str) -> Delivery {
   folder = @folder.subfolder(name) catch e { fail Unusable.unreadable(e) }
   contents = folder.read(sums_name) catch e { fail Unusable.unreadable(e) }
 
-  var sums = Map<Branch, Digest>()
-  for at, line in system.decode_file_name(contents).lines() {
-    (file, sum) = parse_sum(line) else fail Unusable.bad_sum_line(at + 1)
+  Delivery { folder, sums: parse_sums(system.decode_file_name(contents)) }
+}
+
+// Leaves out the files that no change could name.
+fn parse_sums(text: Str) -> Map<Branch, Digest> {
+  var sums = Map<Branch, Digest>(), exact = Set<Branch>()
+  var lines = text.split('\n').list()
+  if lines.last() == "" { _ = lines.pop() }
+  for at, line in lines {
+    (name, sum) = parse_sum(line) else fail Unusable.bad_sum_line(at + 1)
+    file = branches.parse(name.trim_prefix("./").trim_suffix("\r")) else continue
+
+    // A carriage return is either part of a Windows line end, or the end of another file's name.
+    if not name.ends_with("\r") { exact.add(file) } else if exact.has(file) { continue }
 
     // `sha256sum *` lists its own output, if that's already there.
     if file != [sums_name] { sums[file] = sum }
   }
 
-  Delivery { folder, sums }
+  sums
 }
 
 // Finds a batch that was received before, with all that it needs still as it was then.
@@ -100,17 +111,21 @@ pub fn Feed.find_intact(self, number: BatchNumber, known: Digest) -> Delivery {
   fail Unusable.no_intact_copy
 }
 
-// Reads a line as sha256sum writes it. One that begins with a backslash has its name's doubled.
-fn parse_sum(line: Str) -> (Branch, Digest)? {
+// Reads a line as sha256sum writes it. One that begins with a backslash has escapes in its name.
+fn parse_sum(line: Str) -> (Text, Digest)? {
   (hex, some(rest)) = line.trim_prefix("\\").cut(' ') else return none
   written = try (rest.strip_prefix(" ") else rest.strip_prefix("*"))
-  name: Text = if line.starts_with("\\") { written.replace("\\\\", "\\") } else { written }
+  name: Text = if line.starts_with("\\") { unescape(written) } else { written }
   sum = try codec.from_hex(hex)
-  if sum.size != 32 { return none }
+  if sum.size != 32 or name.is_empty() { return none }
 
   var digest: Digest = [0; 32]
   digest[..].copy_from(sum)
-  (try branches.parse(name.trim_prefix("./")), digest)
+  (name, digest)
+}
+
+fn unescape(name: Str) -> Text {
+  name.split_text(`\\`).map(piece => piece.replace(`\n`, "\n").replace(`\r`, "\r")).join(`\`)
 }
 
 // Two deliveries have the same fingerprint if their changes, and the files that those name, are the

@@ -89,7 +89,7 @@ test "a batch is known by the fingerprint that an earlier version saved, which c
 }
 
 test "a name with a backslash is read as sha256sum escapes it" {
-  expect parse_sum(`\` + sum_line(`a\\b`, "").trim_end())?.0 == [`a\b`]
+  expect parse_sum(`\` + sum_line(`a\\b`, "").trim_end())?.0 == `a\b`
 }
 
 test "a missing index announces nothing, and a bad one can't be used" {
