@@ -1856,3 +1856,15 @@ test "a batch is taken if its checksums also list a file with a tab in its name"
     expect run_apply() == CommandResult {}
   })
 }
+
+test "an escape that isn't UTF-8 is refused as that, in a batch and in the index" with scenarios {
+  with_database(`2 $'caf\xe9'` + "\n", () => {
+    deliver(1, `add $'caf\xe9' f`)
+    reason = "line 1: an escape isn't valid, or isn't UTF-8, in which case write the byte itself"
+    expect run_apply() == CommandResult {
+      exit_code: 1,
+      stderr: "backfill: batch 1 wasn't taken: changes, {reason}\n"
+        + "backfill: the index is ignored: index, {reason}\n",
+    }
+  })
+}
