@@ -41,3 +41,49 @@ test "a change is skipped where it doesn't fit the tree" {
   expect obstacle(:move(["b"]), :article, :folder) == :target_taken
   expect obstacle(:remove, :folder, :folder) is none
 }
+
+// Words that a line can be made of. The last few can't be read, though their quotes are closed.
+table Word      | text: Str        | is_bad: Bool {
+  plain         | `caf9`           | false
+  escaped_quote | `it\'s`          | false
+  single_quoted | `'\xe9\'`        | false
+  double_quoted | `"\c\"'"`        | false
+  good_escapes  | `$'\xc3\xa9\'x'` | false
+  not_utf8      | `$'caf\xe9'`     | true
+  octal         | `$'\351'`        | true
+  nul           | `$'\0'`          | true
+  no_number     | `$'\x'`          | true
+  control       | `$'\cA'`         | true
+  surrogate     | `$'\ud800'`      | true
+  too_high      | `$'\U00110000'`  | true
+}
+
+table Ending    | text: Str {
+  nothing       | ""
+  comment       | ` # it's \`
+  backslash     | ` a\`
+  open_single   | ` 'a\`
+  open_double   | ` "a\"`
+  open_escaping | ` $'a\'`
+}
+
+test "a line that can't be split into words is refused for a reason that's true of it" (
+  words: List<Word>,
+  ending: Ending,
+) {
+  line = words.map(word => word.text).join(" ") + ending.text
+  has_bad_escape = words.any(word => word.is_bad)
+  each_line(line, _ => {}) catch bad {
+    expect if ending is :open_single | :open_double | :open_escaping {
+      bad.mistake.message.contains("quote")
+    } else {
+      bad.mistake.message.contains("escape") and (has_bad_escape or ending is :backslash)
+    }
+
+    expect bad.mistake.message.contains("backslash")
+      == (ending is :backslash and not has_bad_escape)
+    return
+  }
+
+  expect ending is :nothing | :comment and not has_bad_escape
+}
