@@ -47,7 +47,7 @@ None.
   change can name the whole tree.
 - A name has at most 255 bytes and no ASCII control characters. Names are compared byte for byte,
   however they were quoted. One that isn't UTF-8, or isn't safe to print, is shown as `$'caf\xe9'`.
-  In the feed, a byte that isn't UTF-8 has to be written as itself.
+  In the feed, a byte that isn't UTF-8 has to be written as itself, and an escape for one is refused.
 - Changes that don't overlap may be made, and reported, in any order, even within a batch. So if a
   batch moves many articles aside and adds new versions, they may all be absent for a while at once.
 - Missing folders above an add or a move are made, and a folder stays when it becomes empty.

@@ -87,6 +87,8 @@ claim every to: Branch, at_path: Site, at_target: Site {
 
 pub table Mistake | message: Str {
   open_quote      | "a quote isn't closed"
+  bad_escape      | "an escape isn't valid, or isn't UTF-8, in which case write the byte itself"
+  last_backslash  | "the last backslash has nothing to escape"
   not_a_change    | "expected add PATH FILE, replace PATH FILE, move FROM TO or remove PATH"
   not_a_number    | "expected a batch's number"
   bad_path        | "a path isn't valid"
@@ -104,11 +106,25 @@ BadLine is Shown {
 pub fn each_line(text: Str, handle: fn([Text]) fails Mistake) {
   for at, line in text.lines() {
     {
-      words = shlex.split(line, skip_comments: true) else fail Mistake.open_quote
+      words = shlex.split(line, skip_comments: true) else fail why_unsplit(line)
       if not words.is_empty() { handle(words) }
     } catch mistake {
       fail BadLine { number: at + 1, mistake }
     }
+  }
+}
+
+// shlex doesn't say why it can't split a line, so this sees which repair lets it.
+fn why_unsplit(line: Str) -> Mistake {
+  ended = "{line}a"
+  if shlex.split(ended, skip_comments: true) is not none { return :last_backslash }
+
+  // This leaves the quotes as they are, and turns each escape that could be bad into \a.
+  tamed = ended.bytes.map(byte => if byte.is_letter() or byte.is_digit() { 'a' } else { byte })
+  if shlex.split(tamed.utf8_lossy(), skip_comments: true) is none {
+    :open_quote
+  } else {
+    :bad_escape
   }
 }
 
