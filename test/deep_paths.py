@@ -1,0 +1,50 @@
+#!/usr/bin/env python3
+"""Checks that $PROGRAM is quick with a path of thousands of names. Pass a depth to try another.
+
+Cost is counted in processor time, which depends little on how busy the machine is.
+"""
+import hashlib
+import os
+import resource
+import subprocess
+import sys
+
+PROGRAM = os.environ["PROGRAM"]
+DEPTH = int(sys.argv[1]) if len(sys.argv) > 1 else 3000
+SECONDS = 8
+DEEP = "d/" * (DEPTH - 1)
+number = 0
+
+
+def limit_time():
+    resource.setrlimit(resource.RLIMIT_CPU, (SECONDS, SECONDS))
+
+
+def run(*words):
+    return subprocess.check_output([PROGRAM, *words], text=True, preexec_fn=limit_time)
+
+
+def apply(change, *events):
+    """Applies a batch of one change, and checks its entries. In all of them, … is the long part."""
+    global number
+    number += 1
+    print(change, flush=True)
+    files = {"changes": change.replace("…", DEEP), "f": "text"}
+    files["SHA256SUMS"] = "".join(
+        f"{hashlib.sha256(text.encode()).hexdigest()}  {name}\n" for name, text in files.items()
+    )
+    os.makedirs(f"feed/{number}")
+    for name, text in files.items():
+        with open(f"feed/{number}/{name}", "w") as file:
+            file.write(text)
+
+    run("apply", "db", "feed")
+    entries = [line.split(" ", 1)[1] for line in run("log", "db").replace(DEEP, "…").splitlines()]
+    assert entries[-len(events) :] == [f"batch {number}: {event}" for event in events], entries
+
+
+run("init", "db")
+apply("add d/…x f", "added d/…x")
+apply("move d e", "moved d/…x e/…x")
+apply("remove e", "withdrawn e/…x")
+assert os.listdir("db/tree") == os.listdir("db/state/batches") == []
