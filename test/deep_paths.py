@@ -39,12 +39,28 @@ def apply(change, *events):
             file.write(text)
 
     run("apply", "db", "feed")
-    entries = [line.split(" ", 1)[1] for line in run("log", "db").replace(DEEP, "…").splitlines()]
-    assert entries[-len(events) :] == [f"batch {number}: {event}" for event in events], entries
+    entries = run("log", "db").replace(DEEP, "…").splitlines()
+    found = [line.split(": ", 1)[1] for line in entries if f" batch {number}: " in line]
+    assert found == list(events), found
 
 
 run("init", "db")
 apply("add d/…x f", "added d/…x")
 apply("move d e", "moved d/…x e/…x")
 apply("remove e", "withdrawn e/…x")
+
+# Each kind of change, at the far end of the path, both where it's made and where it's skipped.
+apply("replace a/…x f", "skipped replace a/…x: nothing is there")
+apply("add a/…x f", "added a/…x")
+apply("add a/…x f", "replaced a/…x")
+apply("replace a/…x f", "replaced a/…x")
+apply("add a/…x/…y f", "skipped add a/…x/…y: an article is where a folder has to be")
+apply("remove a/…y/…z", "skipped remove a/…y/…z: nothing is there")
+apply("move a/…x b/…y", "moved a/…x b/…y")
+apply("move b/…y a/d", "skipped move b/…y a/d: its new name is taken")
+apply("move b/… a/…z", "moved b/…y a/…z/y")
+apply("remove a/…z", "withdrawn a/…z/y")
+apply("add a/…x f", "added a/…x")
+apply("remove b")
+apply("remove a", "withdrawn a/…x")
 assert os.listdir("db/tree") == os.listdir("db/state/batches") == []
