@@ -245,5 +245,8 @@ before the log, which added about 5% to a run a fifth of that size, and takes ab
 entry. Moving a folder of a million articles takes 2 seconds and 200 MB, and reading the last few of
 two million entries takes 1 ms.
 
+Adding an article at a path of 3,000 names takes a second, as does moving the folder at its top.
+Removing that takes three. test/deep_paths.py tries each kind of change on such a path.
+
 With five million changes made since a batch was abandoned, a small batch takes under 10 ms and 3 MB.
 Checking the abandoned batch against them all, when it turns up, takes a second and 680 MB.

@@ -1,9 +1,14 @@
 // The tree of articles on the disk. No call here follows a link.
+import file_trees
 import io
 import system
 import ./branches { Branch }
 import ./changes { Change, Obstacle, Site }
 import ./events { Event }
+
+// Each folder on a path is looked up from where the path starts. So to visit them all, a deep path
+// is taken this many names at a time.
+const stride = 64
 
 pub type Tree { pub readonly top: io.Folder }
 
@@ -11,15 +16,23 @@ pub fn Tree.new(take top: io.Folder) -> Tree { Tree { top } }
 
 // Returns why the change would be skipped, if its turn came now.
 pub fn Tree.obstacle(self, change: Change) -> Obstacle? {
-  at_path = @site(change.path)
-  at_target = if change.action is :move(to) { @site(to) } else { at_path }
+  at_path = site(@top, change.path)
+  at_target = if change.action is :move(to) { site(@top, to) } else { at_path }
   changes.obstacle(change.action, at_path, at_target)
 }
 
 // Whatever isn't a folder counts as an article, even a link.
-fn Tree.site(self, branch: Branch) -> Site {
+fn site(top: io.Folder, branch: [Text]) -> Site {
+  if branch.size > stride {
+    return match site(top, branch[..stride]) {
+      :folder => site(top.subfolder(branches.path(branch[..stride])), branch[stride..])
+      :vacant => :vacant
+      :article | :below_article => :below_article
+    }
+  }
+
   for depth in reverse 1..=branch.size {
-    found = @top.stat(branches.path(branch[..depth])) catch io.Error { reason: :link, .. } {
+    found = top.stat(branches.path(branch[..depth])) catch io.Error { reason: :link, .. } {
       return :below_article
     }
 
@@ -48,19 +61,17 @@ pub fn Tree.each_event<E>(self, change: Change, handle: fn(Event) fails E) {
 
 // Passes on each article at or below the branch, sorted name by name in byte order.
 fn Tree.each_article<E>(self, branch: Branch, handle: fn(Branch) fails E) {
-  // What's left to visit, with the next one last.
-  var left: List<(Branch, Bool)> = [(branch, @site(branch) is :folder)]
-  while left.pop() is some((next, is_folder)) {
-    if not is_folder {
-      handle(next)
-      continue
+  if site(@top, branch) is not :folder { return handle(branch) }
+  file_trees.walk_in(@top.subfolder(branches.path(branch)), entry => {
+    match entry.event {
+      :found(:folder) | :leaving(..) => {}
+      :found(_) =>
+        handle(branch + entry.relative_path.split('/').map(name => system.decode_file_name(name)))
+      :failed(reason) => fail file_trees.error_at(entry, reason)
     }
 
-    // A listing is sorted as text, which misplaces a name that isn't UTF-8.
-    var inside = @top.list(branches.path(next))
-    inside.sort_by(entry => system.raw_name_bytes(entry.name))
-    for entry in reverse inside { left.push((next + [entry.name], entry.stat.kind is :folder)) }
-  }
+    :enter
+  })
 }
 
 // A change, and its own name in a folder outside the tree. That's where a new article comes from,
@@ -91,17 +102,25 @@ pub fn Tree.carry_out(self, jobs: [Job], slots: io.Folder) {
 
 // The folders are synced first, or a power cut could lose one along with what was moved into it.
 fn Tree.make_target_folders(self, jobs: [Job]) {
-  var needed = Set<Branch>(), above = Set<Branch>()
+  var needed = Set<Branch>()
   for job in jobs {
     if job.change.action is :add(_) | :move(_) { needed.add(parent(job.change.target())) }
   }
 
+  make_folders(@top, needed)
+}
+
+fn make_folders(top: io.Folder, needed: Set<Branch>) {
+  var above = Set<Branch>(), deeper = Map<Branch, Set<Branch>>()
   for folder in needed {
-    if not folder.is_empty() { @top.make_folders(branches.path(folder), durable: false) }
-    branches.add_parents(edit above, folder)
+    near = folder.first_items(stride)
+    if not near.is_empty() { top.make_folders(branches.path(near), durable: false) }
+    branches.add_parents(edit above, near)
+    if folder.size > stride { deeper.get_or_insert(near, Set()).add(folder[stride..]) }
   }
 
-  @top.sync_all(above.map(folder => branches.path(folder)))
+  top.sync_all(above.map(folder => branches.path(folder)))
+  for near, rest in deeper { make_folders(top.subfolder(branches.path(near)), rest) }
 }
 
 // Returns whether a change that had started has reached the tree, in which case its source is gone.

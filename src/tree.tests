@@ -78,3 +78,18 @@ test "a round of changes is durable, and making it again changes nothing" {
     == ["a/1=slots/1", "a/2=tree/a/2", "x/b/1=tree/b/1", "x/y/1=slots/0"]
   expect not io.exists("tree/c")
 }
+
+test "the folders on a deep path are durable, wherever a stride ends" {
+  path = "{"d/".repeat(each(stride, stride + 1, 2 * stride + 1))}1"
+  job = Job { change: changes.parse("add {path} f")[0], slot: "0" }
+  Tree(io.Folder.open_to_edit("tree")).carry_out([job], io.Folder.open_to_edit("slots"))
+  Disk.restart(each(0..5))
+  expect events_of("remove d") == ["withdrawn {path}"]
+}
+
+test "a folder that can't be listed isn't taken for an empty one" {
+  io.make_folders("tree/a/closed")
+  path = each("a", "a/closed")
+  file_details.set_metadata(io.Folder.open_to_edit("tree"), path, mode: 0o300)
+  expect events_of("remove a") fails io.Error { reason: :denied, .. }
+}

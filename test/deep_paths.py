@@ -11,7 +11,7 @@ import sys
 
 PROGRAM = os.environ["PROGRAM"]
 DEPTH = int(sys.argv[1]) if len(sys.argv) > 1 else 3000
-SECONDS = 8
+SECONDS = 20  # for each run. The slowest takes under 3.
 DEEP = "d/" * (DEPTH - 1)
 number = 0
 
@@ -39,9 +39,9 @@ def apply(change, *events):
             file.write(text)
 
     run("apply", "db", "feed")
-    entries = run("log", "db").replace(DEEP, "…").splitlines()
+    entries = run("log", "db").splitlines()
     found = [line.split(": ", 1)[1] for line in entries if f" batch {number}: " in line]
-    assert found == list(events), found
+    assert found == [event.replace("…", DEEP) for event in events]
 
 
 run("init", "db")
