@@ -59,8 +59,22 @@ def catch_up(name, late_change):
 # Withdrawals that find nothing are quick to make, and count as having gone ahead.
 new_feed()
 run("init", "ahead")
-deliver(1001, [f"remove archive/{at // 1000}/{at}.xml" for at in range(AHEAD)])
+for number in range(1001, 2001):
+    deliver(number, [f"remove archive/{number}/{at}.xml" for at in range(AHEAD // 1000)])
 _, going_ahead = run("apply", "ahead", "feed")
 
 child = catch_up("apart", lambda number: f"add daily/{number}.xml f")
 assert child.returncode == 0 and len(os.listdir("apart/tree/daily")) == len(LATE)
+
+child = catch_up("beside", lambda number: f"add archive/{1000 + number}/late.xml f")
+assert child.returncode == 0 and len(os.listdir("beside/tree/archive")) == len(LATE)
+
+# Refusals cost no more, whether each has one change in its way or all of them. Each names the first.
+for name, change, in_the_way in [
+    ("below", "add archive/2000/0.xml/x f", "2000 has gone ahead: remove archive/2000/0.xml"),
+    ("above", "remove archive", "1001 has gone ahead: remove archive/1001/0.xml"),
+]:
+    child = catch_up(name, lambda number: change if number % 10 else f"add daily/{number}.xml f")
+    refusals = child.stderr.splitlines()
+    assert len(refusals) == 900 and all(line.endswith(in_the_way) for line in refusals)
+    assert len(os.listdir(f"{name}/tree/daily")) == 100
