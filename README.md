@@ -245,6 +245,9 @@ before the log, which added about 5% to a run a fifth of that size, and takes ab
 entry. Moving a folder of a million articles takes 2 seconds and 200 MB, and reading the last few of
 two million entries takes 1 ms.
 
+After a million later changes, a thousand late batches of one line take 4 seconds, against 3 in a new
+database. test/many_late.py checks that cost, also for late batches that are refused.
+
 Adding an article at a path of 3,000 names takes a second, as does moving the folder at its top.
 Removing that takes three. test/deep_paths.py tries each kind of change on such a path.
 

@@ -1,7 +1,6 @@
 // What a database knows about the batches that it has received, or has stopped waiting for.
 import bytes { Bytes }
 import sorted { SortedMap }
-import ./branches { Branch, Region }
 import ./changes { Change, independent }
 import ./index { BatchNumber }
 
@@ -30,6 +29,10 @@ pub fn Batch.abandoned() -> Batch { Batch { fingerprint: none, changes: [], prog
 
 pub fn Batch.shelved(fingerprint: Digest) -> Batch {
   Batch { fingerprint, changes: [], progress: [], is_shelved: true }
+}
+
+pub spec fn Batch.is_new(self) -> Bool {
+  not @is_shelved and every at in 0..@changes.size { @progress.get(at) == :pending }
 }
 
 pub fn Batch.unfinished(self) -> Int { @progress.count(progress => progress != :done) }
@@ -134,6 +137,7 @@ pub fn Backlog.add(edit self, number: BatchNumber, take batch: Batch) {
   claim @fingerprint_of(number) == (old batch).fingerprint
   claim every other: Int { other == number or @lacks(other) == (old self).lacks(other) }
   claim if (old self).is_at_rest() and not (old batch).progress.has(:started) { @is_at_rest() }
+  claim if (old batch).is_new() { @is_no_further_than(old self) }
 
   _ = @open.put(number, batch)
 }
@@ -308,56 +312,31 @@ pub spec fn Batch.has_kept_clear_of(self, arriving: [Change]) -> Bool {
   }
 }
 
-pub data Overtaken { batch: Int, change: Change }
-
-// Finds a change of a later batch that has gone ahead where an arriving batch has work. There's one
-// only if the index was wrong, or the batch was abandoned. A skipped change counts too: a removal
-// that found nothing still mustn't be followed by an older add.
-pub fn Backlog.overtaken_by(self, number: BatchNumber, arriving: [Change]) -> Overtaken? {
-  proved require @has_all_after(number)
-  claim (result is none) == @is_in_time(number, arriving)
-
-  // A refusal names a change that really is in the way.
-  claim if result is some(found) {
-    found.batch > number
-      and @open.get(found.batch) is some(batch)
-      and batch.has_begun(found.change)
-      and any late in arriving { not independent(late, found.change) }
+// Every batch that was in time still is.
+pub spec fn Backlog.is_no_further_than(self, before: Backlog) -> Bool {
+  every number: Int, arriving: List<Change> {
+    if before.is_in_time(number, arriving) { @is_in_time(number, arriving) }
   }
+}
 
-  var touched = Region.new()
-  for at, change in arriving {
-    invariant is_region_of(touched, arriving[..at])
+// A batch that was in time has no shelved one after it, so recalling tells it nothing new.
+pub proof fn recalling_goes_no_further(before: Backlog, after: Backlog) {
+  require after.has_only_recalled(before)
+  claim after.is_no_further_than(before)
 
-    touched.add_all(change.branches())
-  }
+  prove every number: Int, arriving: List<Change> {
+    if before.is_in_time(number, arriving) { after.is_in_time(number, arriving) }
+  } by {
+    prove every later: Int {
+      if before.has_all_after(number) and later > number {
+        after.open.get(later) == before.open.get(later)
+      }
+    }
 
-  for later in @open.iter().greater_than(number) {
-    if later.value.first_begun_in(touched, proof_only(arriving)) is some(change) {
-      return Overtaken { batch: later.key, change }
+    prove every entry in after.open.entries() {
+      if before.has_all_after(number) and entry.key > number {
+        before.open.get(entry.key) == entry.value
+      }
     }
   }
-
-  none
-}
-
-spec fn is_region_of(region: Region, listed: [Change]) -> Bool {
-  every branch: Branch {
-    region.members.has(branch)
-      == any change in listed { branch == change.path or branch == change.target() }
-  }
-}
-
-fn Batch.first_begun_in(self, touched: Region, arriving: ProofOnly<List<Change>>) -> Change? {
-  proved require is_region_of(touched, arriving)
-  claim (result is none) == @has_kept_clear_of(arriving)
-  claim if result is some(found) {
-    @has_begun(found) and any late in arriving { not independent(late, found) }
-  }
-
-  for at, change in @changes {
-    if @progress[at] != :pending and touched.overlaps_any(change.branches()) { return change }
-  }
-
-  none
 }

@@ -14,13 +14,3 @@ test "batches are settled up to the first that's missing or unfinished, and stay
   expect [6, 7, 8, 9, 10].filter_map(number => backlog.fingerprint_of(number)).map(it => it[0])
     == [7, 8, 9]
 }
-
-test "a batch is overtaken only by a later change that has begun, where it has work" {
-  var backlog = Backlog(Settled { first: 1 })
-  backlog.add(3, batch(3, "move a b\nremove c\nremove d", [:done, :pending, :started]))
-
-  expect backlog.overtaken_by(2, changes.parse(each("add a/1 f", "move x b", "remove d")))?.batch
-    == 3
-  expect backlog.overtaken_by(2, changes.parse("add c f\nadd e f")) is none
-  expect backlog.overtaken_by(4, changes.parse("add a/1 f")) is none
-}

@@ -219,6 +219,7 @@ pub fn Database.store<E>(
   proved require batch.fingerprint is not none and @received.is_in_time(number, batch.changes)
   proved require every change in batch.changes { change.is_well_formed() }
   claim if succeeds { @received.fingerprint_of(number) == (old batch).fingerprint }
+  claim if (old batch).is_new() { @received.is_no_further_than(old @received) }
   claim if fails { identical(@received, old @received) }
   claim if (old @received).is_at_rest() and not (old batch).progress.has(:started) {
     @received.is_at_rest()

@@ -172,7 +172,7 @@ pub fn Delivery.read_changes(self) -> List<Change> {
   listed
 }
 
-fn Delivery.parse_changes(self) -> List<Change> {
+pub fn Delivery.parse_changes(self) -> List<Change> {
   var contents = List<u8>()
   @read_file([changes_name], piece => contents.extend(piece))
   changes.parse(system.decode_file_name(contents)) catch line {

@@ -1868,3 +1868,15 @@ test "an escape that isn't UTF-8 is refused as that, in a batch and in the index
     }
   })
 }
+
+test "two copies of a late batch are each judged by their own changes" with scenarios {
+  with_database("1 b\n", () => {
+    deliver(2, "remove a")
+    _ = run_apply()
+    (bad, good) = each(("01", "1"), ("1", "01"))
+    for (name, contents) in batch_files("add a f") { write_file("feed/{bad}/{name}", contents) }
+    for (name, contents) in batch_files("add b f") { write_file("feed/{good}/{name}", contents) }
+    expect outcome_of(run_apply()) == Outcome { exit_code: 1, received: [1], refused: [1] }
+    expect articles() == "b=f"
+  })
+}

@@ -1,10 +1,12 @@
 // Takes new batches from the feed into the database.
 import io
 import system
-import ./backlog { Batch, Overtaken }
+import ./backlog { Batch }
+import ./changes { Change }
 import ./database { Database, DatabaseError }
 import ./feed { Feed, Unusable }
 import ./index { BatchNumber }
+import ./overtaking { Arrivals, Overtaken, Screening }
 
 // Why a whole batch is turned away.
 pub type Refusal = differs | overtaken(Overtaken) | too_late(Overtaken)
@@ -24,10 +26,15 @@ Refusal is Shown {
 pub fn receive_all(edit db: Database, source: Feed) -> Bool {
   claim if (old db).received.is_at_rest() { db.received.is_at_rest() }
 
+  in_feed = source.list_batches()
+  late = screen(edit db, read_late(db, source, in_feed))
+
   var took_all = true
-  for (number, name) in source.list_batches() {
+  for (number, name) in in_feed {
+    invariant late.holds_for(db.received)
+
     if number < db.received.settled.first { continue }
-    receive(edit db, source, number, name) catch e {
+    receive(edit db, source, late, number, name) catch e {
       match e {
         Unusable(reason) => complain(number, "{reason}")
         Refusal(reason) => complain(number, "{reason}")
@@ -42,12 +49,64 @@ pub fn receive_all(edit db: Database, source: Feed) -> Bool {
   took_all
 }
 
+// Returns the changes of the new batches that come before one that the database has. One that can't
+// be read is left out, and is reported when its turn comes.
+fn read_late(db: Database, source: Feed, in_feed: [(BatchNumber, Text)]) -> Arrivals {
+  claim result.is_valid()
+
+  var late = Arrivals.new()
+  newest = db.received.open.last() else return late
+  for (number, name) in in_feed {
+    if number >= newest.key { break }
+    if not db.received.lacks(number) and not db.received.is_abandoned(number) { continue }
+    listed = source.open_batch(name).parse_changes() catch Unusable(_) { continue }
+    _ = late.put(number, listed)
+  }
+
+  late
+}
+
+fn screen(edit db: Database, take arriving: Arrivals) -> Screening {
+  proved require arriving.is_valid()
+  claim db.received.has_only_recalled((old db).received)
+  claim if succeeds {
+    result.holds_for(db.received) and identical(result.arriving, old arriving)
+  }
+
+  if arriving.first() is some(first) { db.recall_after(first.key) }
+  Screening(db.received, arriving)
+}
+
+// Returns the first later change that has gone ahead where the batch has work.
+fn find_overtaken(
+  edit db: Database,
+  late: Screening,
+  number: Int,
+  listed: List<Change>,
+) -> Overtaken? {
+  proved require late.holds_for(db.received)
+  claim db.received.has_only_recalled((old db).received)
+  claim db.received.is_no_further_than((old db).received) by {
+    backlog.recalling_goes_no_further((old db).received, db.received)
+  }
+
+  claim if succeeds and result is none { db.received.is_in_time(number, listed) }
+
+  if late.arriving.get(number) == listed { return late.overtaken.get(number) }
+
+  // It isn't late, or the feed has changed since the late ones were read.
+  var alone = Arrivals.new()
+  _ = alone.put(number, listed)
+  screen(edit db, alone).overtaken.get(number)
+}
+
 fn complain(number: Int, reason: Str) {
   Log.line("backfill: batch {number} wasn't taken: {system.unquoted_line(reason)}")
 }
 
-fn receive(edit db: Database, source: Feed, number: BatchNumber, name: Str) {
-  proved require number >= db.received.settled.first
+fn receive(edit db: Database, source: Feed, late: Screening, number: BatchNumber, name: Str) {
+  proved require number >= db.received.settled.first and late.holds_for(db.received)
+  claim db.received.is_no_further_than((old db).received)
 
   // A batch that's taken is known from then on.
   claim if succeeds { db.received.fingerprint_of(number) is not none }
@@ -72,8 +131,7 @@ fn receive(edit db: Database, source: Feed, number: BatchNumber, name: Str) {
   }
 
   listed = delivery.read_changes()
-  db.recall_after(number)
-  if db.received.overtaken_by(number, listed) is some(later) {
+  if find_overtaken(edit db, late, number, listed) is some(later) {
     if db.received.is_abandoned(number) { fail Refusal.too_late(later) }
     fail Refusal.overtaken(later)
   }

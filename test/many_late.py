@@ -77,4 +77,4 @@ for name, change, in_the_way in [
     child = catch_up(name, lambda number: change if number % 10 else f"add daily/{number}.xml f")
     refusals = child.stderr.splitlines()
     assert len(refusals) == 900 and all(line.endswith(in_the_way) for line in refusals)
-    assert len(os.listdir(f"{name}/tree/daily")) == 100
+    assert child.stdout.count("received") == 100
