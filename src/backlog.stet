@@ -327,12 +327,6 @@ pub proof fn recalling_goes_no_further(before: Backlog, after: Backlog) {
   prove every number: Int, arriving: List<Change> {
     if before.is_in_time(number, arriving) { after.is_in_time(number, arriving) }
   } by {
-    prove every later: Int {
-      if before.has_all_after(number) and later > number {
-        after.open.get(later) == before.open.get(later)
-      }
-    }
-
     prove every entry in after.open.entries() {
       if before.has_all_after(number) and entry.key > number {
         before.open.get(entry.key) == entry.value

@@ -69,7 +69,6 @@ fn find_overtaken(received: Backlog, arriving: Arrivals) -> Map<Int, Overtaken> 
   var sweep = Sweep { arriving, batch: first.key, earlier: Watchlist.new(), found: Map() }
   for later in received.open.iter().greater_than(first.key) {
     invariant identical(sweep.arriving, arriving) and are_real(sweep.found, received, arriving)
-    invariant sorted.is_ascending(_rest.entries())
     invariant every entry in _rest.entries() {
       entry.key > sweep.batch and received.open.entries().has(entry)
     }

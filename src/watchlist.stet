@@ -34,12 +34,7 @@ pub fn Watchlist.add_all(edit self, number: Int, listed: [Change]) {
       == ((old self).has(other, probe) or (other == number and touches(listed, probe)))
   }
 
-  for at, change in listed {
-    invariant every other: Int, probe: Branch {
-      @has(other, probe)
-        == ((old self).has(other, probe) or (other == number and touches(listed[..at], probe)))
-    }
-
+  for change in listed {
     @add(number, change.path)
     if change.action is :move(to) { @add(number, to) }
   }
