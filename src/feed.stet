@@ -74,18 +74,21 @@ pub fn Feed.open_batch(self, name: Str) -> Delivery {
 
 // Leaves out the files that no change could name.
 fn parse_sums(text: Str) -> Map<Branch, Digest> {
-  var sums = Map<Branch, Digest>(), exact = Set<Branch>()
+  // A carriage return is either part of a Windows line end, or the end of another file's name.
+  var sums = Map<Branch, Digest>(), before_return = Map<Branch, Digest>()
   var lines = text.split('\n').list()
   if lines.last() == "" { _ = lines.pop() }
   for at, line in lines {
     (name, sum) = parse_sum(line) else fail Unusable.bad_sum_line(at + 1)
     file = branches.parse(name.trim_prefix("./").trim_suffix("\r")) else continue
 
-    // A carriage return is either part of a Windows line end, or the end of another file's name.
-    if not name.ends_with("\r") { exact.add(file) } else if exact.has(file) { continue }
-
     // `sha256sum *` lists its own output, if that's already there.
-    if file != [sums_name] { sums[file] = sum }
+    if file == [sums_name] { continue }
+    if name.ends_with("\r") { before_return[file] = sum } else { sums[file] = sum }
+  }
+
+  for file, sum in before_return {
+    if not sums.has(file) { sums[file] = sum }
   }
 
   sums
