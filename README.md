@@ -66,8 +66,8 @@ db/tree/cell/1.xml
 
 ## The feed
 The feed is only read. Its files can be copied in by any tool and in any order, and a batch can be
-deleted from it once it has been received, if it can be sent again should a held article be damaged. In `index` and `changes`, words are quoted as in a shell,
-and `#` begins a comment.
+deleted from it once it has been received, as long as you can get it again if a held article is damaged.
+In `index` and `changes`, words are quoted as in a shell, and `#` begins a comment.
 
 - **`index`** has a line for each batch: its number, and then the branches that it will touch, by the
   names that they have when its turn comes. A move touches both of its paths. A missing batch that
@@ -233,6 +233,8 @@ Two changes overlap if a path of one is at, above or below a path of the other.
 - That `trim` forgets just what it's asked to, and that a reader gets all that's kept after its number.
   Runs and trims are drawn, and fixed ones are interrupted or run at once. test/long_log.py checks that
   two million entries and a stalled reader don't slow a run down.
+- That the names of unused files in SHA256SUMS don't matter, and that a line that can't be split into
+  words is refused for a true reason. Both are drawn.
 - On fixed cases alone: the rest of the formats, `--path`, an older version's database, that links
   aren't followed, two runs at once and the watcher.
 
@@ -242,8 +244,8 @@ checksums and against the changes that have gone ahead.
 On a four-core virtual machine, catching up on a million changes in 500 batches took 53 seconds and
 480 MB. A large article is copied in pieces, but unfinished changes are all kept in memory. That was
 before the log, which added about 5% to a run a fifth of that size, and takes about 90 bytes for each
-entry. Moving a folder of a million articles takes 2 seconds and 200 MB, and reading the last few of
-two million entries takes 1 ms.
+entry. Moving a million articles, a thousand to a folder, takes a second and 3 MB, and reading the last
+few of two million entries takes 1 ms.
 
 After a million later changes, a thousand late batches of one line take 4 seconds, against 3 in a new
 database. test/many_late.py checks that cost, also for late batches that are refused.

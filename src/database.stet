@@ -4,7 +4,7 @@
 //     state/settled             the fingerprints of the batches that are over
 //     state/abandoned           the numbers of the batches that were abandoned, if any were
 //     state/shelved             the fingerprints of finished batches that follow an abandoned one
-//     state/batches/N/changes   each other batch that has been received
+//     state/batches/N/changes   each other batch that has been received, and its checksums
 //     state/batches/N/progress  how far each of its changes has got
 //     state/batches/N/0, 1, …   what the change at that position puts in the tree, or takes out
 //     state/incoming/           a batch that's still being copied in
