@@ -1880,3 +1880,40 @@ test "two copies of a late batch are each judged by their own changes" with scen
     expect articles() == "b=f"
   })
 }
+
+test "while a damaged article stops each run, the status counts the batches before it"
+    with scenarios {
+  with_database("", () => {
+    deliver(4, "add c first\nreplace c second")
+    expect run_apply() == CommandResult { stdout: "batch 4: received\n" }
+    damage("db/state/batches/4/1", :altered)
+    on_disk(top => top.remove_tree("feed/4"))
+
+    deliver(1, "add a first")
+    deliver(2, "remove gone")
+    deliver(3, "")
+    stopped = CommandResult {
+      exit_code: 2,
+      stderr: "backfill: db/state/batches/4/1: damaged, so deliver batch 4 again\n",
+    }
+
+    expect run_apply() == CommandResult {
+      ..stopped,
+      stdout: "batch 1: received\nbatch 2: received\nbatch 3: received\n"
+        + "batch 1: 1 applied, 0 skipped, 0 held\n"
+        + "batch 2: skipped remove gone: nothing is there\nbatch 2: 0 applied, 1 skipped, 0 held\n",
+    }
+
+    so_far = "complete through batch 3\n1 change ready for the next apply\n"
+    expect run_status() == CommandResult { stdout: so_far }
+
+    deliver(6, "add e first")
+    expect run_apply() == CommandResult { ..stopped, stdout: "batch 6: received\n" }
+    missing = "batch 5 is missing and not in the index, and blocks 1 change\n  batch 6: add e\n"
+    expect run_status() == CommandResult { stdout: so_far + missing }
+
+    deliver(4, "add c first\nreplace c second")
+    expect run_apply() == CommandResult { stdout: "batch 4: 1 applied, 0 skipped, 0 held\n" }
+    expect run_status() == CommandResult { stdout: "complete through batch 4\n{missing}" }
+  })
+}
