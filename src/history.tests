@@ -166,6 +166,10 @@ pub fn History.apply(edit self) -> Outcome {
   }
 }
 
+pub fn History.numbers(self) -> List<Int> { @batches.map(batch => batch.number) }
+
+pub fn History.is_abandoned(self, number: Int) -> Bool { @batches[number - @first].is_abandoned }
+
 // Returns some of the batches' numbers, in any order.
 pub fn History.draw_numbers(edit self) -> List<Int> {
   List.filled_by(@rng.below(2 * @batches.size), _ => @first + @rng.below(@batches.size))

@@ -1917,3 +1917,77 @@ test "while a damaged article stops each run, the status counts the batches befo
     expect run_status() == CommandResult { stdout: "complete through batch 4\n{missing}" }
   })
 }
+
+// Compares the status's first line with what's left for later runs to do, and with what the last
+// one reported. This asks nothing of the plain version, or of the database's files.
+fn check_how_far(edit drawn: History, last_run: CommandResult) {
+  before = database_files()
+  status_lines = run_status().stdout.lines().map(line => "{line}")
+  expect database_files() == before
+
+  drawn.publish_all()
+  var later = List<Text>()
+  loop {
+    write_feed(drawn)
+    run = run_apply()
+    later.extend(run.stdout.lines().map(line => "{line}"))
+    if run.exit_code == 0 { break }
+
+    expect run.exit_code == 1
+    for number in outcome_of(run).refused { drawn.resend_cautiously(number) }
+  }
+
+  for line in last_run.stdout.lines() {
+    if line.ends_with(" 0 held") { expect not later.any(it => it.cut(':').0 == line.cut(':').0) }
+  }
+
+  // A batch that had been abandoned was complete, unless it had turned up by then.
+  next = drawn.numbers().first_where(number => {
+    later.any(line => line.starts_with("batch {number}: "))
+      and not (drawn.is_abandoned(number) and later.has("batch {number}: received"))
+  }) else drawn.first + drawn.numbers().size
+
+  expect status_lines[0]
+    == if next == drawn.first {
+      "no batch is complete yet, and the first is {drawn.first}"
+    } else {
+      "complete through batch {next - 1}"
+    }
+}
+
+// Gets partway through a history, perhaps with batches abandoned, and perhaps with all in the feed.
+fn begin_catching_up(edit drawn: History, edit rng: random.Rng) {
+  begin_history(edit drawn)
+  if rng.below(3) == 0 { abandon_and_compare(edit drawn) }
+  if rng.below(3) > 0 { drawn.publish_all() }
+  write_feed(drawn)
+}
+
+test "whatever fails in a run, the status names the last batch before any work that's left" (
+  seed: u64,
+) with scenarios {
+  set_time_limit(300s)
+  with_history(seed, (edit drawn) => {
+    var rng = random.new(seed)
+    begin_catching_up(edit drawn, edit rng)
+    failed = simulate(() => run_apply())
+    power_loss()  // A later one could undo a save that the status had seen.
+    check_how_far(edit drawn, failed)
+  })
+}
+
+test "whichever article stops a run, the status names the last batch before any work that's left" (
+  seed: u64,
+) with scenarios {
+  set_time_limit(120s)
+  with_history(seed, (edit drawn) => {
+    var rng = random.new(seed)
+    begin_catching_up(edit drawn, edit rng)
+    for number in stored_batches() { on_disk(top => top.remove_tree("feed/{number}")) }
+    for path in held_copies() {
+      if rng.below(2) == 0 { damage(path, :altered) }
+    }
+
+    check_how_far(edit drawn, run_apply())
+  })
+}

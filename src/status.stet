@@ -2,7 +2,33 @@
 import ./backlog { Backlog }
 import ./plan { Gap, Plan }
 
+// The batch isn't missing, and none of its changes is held, ready or half made.
+spec fn is_complete(received: Backlog, number: Int) -> Bool {
+  not received.lacks(number) and every at: Size {
+    received.progress_at(number, at) is none or received.progress_at(number, at) == :done
+  }
+}
+
+// The line names the highest batch that's complete along with every one before it.
+spec fn says_how_far(line: Str, received: Backlog) -> Bool {
+  first = received.settled.first
+  any next: Int {
+    next >= first
+      and not is_complete(received, next)
+      and (every number in first..next { is_complete(received, number) })
+      and line
+        == if next == first {
+          "no batch is complete yet, and the first is {first}"
+        } else {
+          "complete through batch {next - 1}"
+        }
+  }
+}
+
 pub fn print(received: Backlog, planned: Plan) {
+  claim Console.print called
+  claim before Console.print(line) { Console.print called or says_how_far(line, received) }
+
   settled = received.settled
   abandoned = received.abandoned()
 
