@@ -23,6 +23,10 @@ None.
     that batch again.
 12. An article enters my tree only with the text that its publisher sent.
 13. A run on one database never changes another's tree, status or log.
+14. The status calls a batch complete only if none of its changes, and none of an earlier batch's, is
+    held or half made, and no earlier batch is missing.
+15. However a run ends, the status's first line counts each batch that the run reported with `0 held`,
+    if all before it are complete.
 
 ## Other rules
 - A folder's move waits while a missing batch has work inside it, and so does every later change under

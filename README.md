@@ -64,6 +64,15 @@ db/tree/archive/lancet/2.xml
 db/tree/cell/1.xml
 ```
 
+## How far it has got
+A batch is **complete** if it's abandoned, or if it has been received and each of its changes has been
+made or skipped. So an empty batch is complete once it's received. A change that had begun when a run
+stopped counts as ready for the next apply, and its batch isn't complete until then.
+
+The status's first line names the highest batch that's complete along with every one before it, however
+the last run ended. If the database's first batch isn't, it says `no batch is complete yet`. After a run
+that stopped, a complete batch's entries may only reach the log with the next `apply`.
+
 ## The feed
 The feed is only read. Its files can be copied in by any tool and in any order, and a batch can be
 deleted from it once it has been received, as long as you can get it again if a held article is damaged.
@@ -170,6 +179,10 @@ Two changes overlap if a path of one is at, above or below a path of the other.
 - A missing batch is found to block exactly the changes that it would hold if no other were missing.
   Every held change is blocked by some missing batch.
 
+**The status's first line,** given the batches that it has loaded:
+- It names the highest batch such that neither it nor an earlier one is missing, or has a change that's
+  held, ready or half made. It says that no batch is complete exactly when there's no such batch.
+
 **Abandoning a batch:**
 - A batch that's missing can be abandoned exactly when a later one has been received. One that was
   received, or is below the first, never can.
@@ -214,6 +227,9 @@ Two changes overlap if a path of one is at, above or below a path of the other.
   and at a sample of those of drawn ones. test/large.py also kills the real program.
 - That the status prints each missing batch, and what it blocks. Its whole text is compared with a
   plain version's on drawn feeds.
+- That the status's first line is right however a run ended, and counts the batches that it reported
+  with `0 held`. Runs on drawn feeds are stopped by a fault or a damaged article, and the line is
+  compared with the work that later runs still do. test/killed_status.py kills the real program.
 - That a run makes the changes that it chose, and needs no more rounds of disk syncs for a batch than
   the order of its changes calls for.
 - That the index is read as its publisher meant it, and that a second delivery of a batch is told from

@@ -48,8 +48,9 @@ pub fn Batch.started(self) -> List<Size> {
   positions
 }
 
-// The batches from `first` up to the first that's missing, abandoned or unfinished. Nothing can
-// come before them any more, so all that's kept is how to recognize them.
+// The batches from `first` up to the first that was missing, abandoned or unfinished when a run
+// last reached its end. Nothing can come before them any more, so all that's kept is how to
+// recognize them.
 pub data Settled { first: BatchNumber, fingerprints: List<Digest> = [] }
 
 pub Settled is Bytes { is_saved = true }

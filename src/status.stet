@@ -29,13 +29,10 @@ pub fn print(received: Backlog, planned: Plan) {
   claim Console.print called
   claim before Console.print(line) { Console.print called or says_how_far(line, received) }
 
-  settled = received.settled
-  abandoned = received.abandoned()
-
-  // Settling stops at an abandoned batch, but that counts as complete.
-  next = if abandoned.is_empty() { settled.next() } else { received.first_incomplete() }
-  if next == settled.first {
-    Console.print("no batch is complete yet, and the first is {settled.first}")
+  first = received.settled.first
+  next = received.first_incomplete()
+  if next == first {
+    Console.print("no batch is complete yet, and the first is {first}")
   } else {
     Console.print("complete through batch {next - 1}")
   }
@@ -46,6 +43,7 @@ pub fn print(received: Backlog, planned: Plan) {
     Console.print("{ready.with_noun("change", "changes")} ready for the next apply")
   }
 
+  abandoned = received.abandoned()
   var shown = 0
   planned.each_blockage(blockage => {
     earlier = abandoned.partition_point(number => number < blockage.gap.first)
