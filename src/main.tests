@@ -23,30 +23,60 @@ fn with_database(index_text: Str, scene: fn()) {
   })
 }
 
-fn deliver(number: Int, changes: Str) {
-  for (name, contents) in batch_files(changes) { write_file("feed/{number}/{name}", contents) }
+fn deliver(number: Int, changes: Str) { deliver_to("feed/{number}", changes) }
+
+fn deliver_to(folder: Str, changes: Str) {
+  for (name, contents) in batch_files(changes) { write_file("{folder}/{name}", contents) }
 }
+
+fn take_out_of_feed(number: Int) { on_disk(top => top.remove_tree("feed/{number}")) }
 
 fn run_apply() -> CommandResult { run_command("apply db feed") }
 
 fn run_status() -> CommandResult { run_command("status db feed") }
 
-// Returns each article's path and contents.
-fn articles() -> Text {
-  listed = database_files()
-    .filter_map((path, contents) => "{try path.strip_prefix("db/tree/")}={contents.utf8_lossy()}")
-  listed.sorted().join(" ")
+// Reads or changes the machine's files, outside any run.
+fn on_disk<R: Owned>(work: fn(io.Folder) -> R fails io.Error) -> R {
+  main_host().run_function(() => {
+    work(io.Folder.open_to_edit(".")) catch e { panic("the test can't use the disk: {e}") }
+  })
 }
 
-fn database_files() -> Map<Text, List<u8>> {
-  main_host()
-    .edit_disk(
-      disk => Map.of_pairs(disk.files.filter_map((path, contents) => if path.starts_with("db/") {
-        (path, contents)
-      } else {
-        none
-      }))
-    )
+// Returns each path below a folder, with the file's bytes, or none if it's a folder. It takes its
+// turn as the status does, so it never sees half of a watcher's pass.
+fn entries_in(folder: Str) -> Map<Text, List<u8>?> {
+  on_disk(top => {
+    _lock = top.subfolder("db").lock(shared: true)
+    inside = top.subfolder(folder)
+    var entries = Map<Text, List<u8>?>()
+    for entry in inside.walk("", _ => true) {
+      entries[entry.name] = match entry.stat.kind {
+        :folder => none
+        :file => inside.read(entry.name)
+        else => copy "(not a file)".bytes
+      }
+    }
+
+    entries
+  })
+}
+
+fn files_in(folder: Str) -> Map<Text, List<u8>> {
+  Map.of_pairs(entries_in(folder).filter_map((path, contents) => (path, try contents)))
+}
+
+fn database_files() -> Map<Text, List<u8>> { files_in("db") }
+
+// Returns each article's path and contents.
+fn articles() -> Text {
+  files_in("db/tree").map((path, contents) => "{path}={contents.utf8_lossy()}").sorted().join(" ")
+}
+
+// Returns each path in the tree and what's there, as the model lists them.
+fn whole_tree() -> List<Text> {
+  entries_in("db/tree")
+    .map((path, contents) => "{path}={contents?.utf8_lossy() else model.folder}")
+    .sorted()
 }
 
 test "receiving a batch twice changes nothing, under any spelling of its number" with scenarios {
@@ -55,7 +85,7 @@ test "receiving a batch twice changes nothing, under any spelling of its number"
     expect run_apply() == CommandResult { stdout: "batch 2: received\n" }
 
     before = database_files()
-    for (name, contents) in batch_files("add a/1 first") { write_file("feed/002/{name}", contents) }
+    deliver_to("feed/002", "add a/1 first")
     expect run_apply() == CommandResult {}
     expect database_files() == before
   })
@@ -204,8 +234,7 @@ test "a change goes ahead of a missing batch, or waits for it through a moved fo
     deliver(2, "replace lancet/1 final")
     expect run_apply().exit_code == 0
     expect articles() == "archive/lancet/1=final cell/1=newer"
-    expect database_files().keys().filter(path => path.starts_with("db/state/")).sorted()
-      == ["db/state/log", "db/state/published", "db/state/settled"]
+    expect files_in("db/state").keys().sorted() == ["log", "published", "settled"]
     expect run_apply() == CommandResult {}
   })
 }
@@ -301,7 +330,7 @@ test "a held article that has been lost isn't taken for one that was applied" wi
     deliver(2, "add a/1 first")
     _ = run_apply()
     remove_file("db/state/batches/2/0")
-    on_disk(top => top.remove_tree("feed/2"))
+    take_out_of_feed(2)
     deliver(1, "")
     expect run_apply()
       == CommandResult { exit_code: 2, stdout: "batch 1: received\n", stderr: deliver_again }
@@ -359,20 +388,6 @@ test "an index that arrives late releases what it shows to be independent" with 
   })
 }
 
-// Returns each path in the tree and what's there, as the model lists them.
-fn whole_tree() -> List<Text> {
-  main_host().run_function(() => {
-    io
-        .walk("db/tree", _ => true)
-        .map(
-          entry => "{entry.name}={if entry.stat.kind is :folder { "(folder)" } else { io.read_text(entry.path) }}"
-        )
-        .sorted() catch e {
-      panic("the tree can't be read: {e}")
-    }
-  })
-}
-
 test "in any order of arrival, the tree has just the changes that can't be affected" (seed: u64)
     with scenarios {
   var rng = random.new(seed)
@@ -412,7 +427,7 @@ fn with_history(seed: u64, scene: fn(edit History)) {
 
 // Replaces all that's in the feed.
 fn write_feed(drawn: History) {
-  main_host().run_function(() => io.remove_tree("feed") catch e { panic("the feed stays: {e}") })
+  on_disk(top => top.remove_tree("feed"))
   for (name, contents) in drawn.feed_files() { write_file("feed/{name}", contents) }
 }
 
@@ -711,25 +726,12 @@ table FeedName | path: Str {
   feed         | "site/monday/feed"
 }
 
-fn set_aside(name: FeedName) {
-  main_host().run_function(() => {
-    io.Folder.open_to_edit(".").rename(name.path, "aside") catch e { panic("it stays: {e}") }
-  })
-}
-
 // Makes whatever is missing on the way to that feed, and delivers a batch to it.
-fn deliver_by_link(number: Int, changes: Str, folder: Path) {
-  for (name, contents) in batch_files(changes) {
-    write_file("site/{folder.display()}/feed/{number}/{name}", contents)
-  }
-
-  main_host().run_function(() => {
-    {
-      io.remove("site/current")
-      file_details.make_symlink(folder, "site/current")
-    } catch e {
-      panic("the link can't be made: {e}")
-    }
+fn deliver_by_link(number: Int, changes: Str, folder: Str) {
+  deliver_to("site/{folder}/feed/{number}", changes)
+  on_disk(top => {
+    top.remove("site/current")
+    file_details.make_symlink_below(top, "site/current", folder)
   })
 }
 
@@ -741,7 +743,7 @@ test "whichever name on the way to its feed changes, a watcher follows it or sto
     scenarios.wait(each(0s, 1h))
 
     name = each(FeedName.all)
-    set_aside(name)
+    on_disk(top => top.rename(name.path, "aside"))
 
     // If the feed itself is moved, the watcher hears of it at once, before it can be replaced.
     is_replaced = name is not :feed and each(true, false)
@@ -900,20 +902,16 @@ fn with_old_database(scene: fn()) {
   with_database("", () => {
     deliver(2, "add done x\nadd made x\nremove gone\nadd new y\nadd kept z\nmove a b\nremove held")
     _ = run_apply()
-    main_host().run_function(() => {
-      {
-        top = io.Folder.open_to_edit("db")
-        top.make_folders("tree/a")
-        for name in ["kept", "held", "a/1"] { top.save("tree/{name}", "base") }
-        top.rename("state/batches/2/0", "tree/done")
-        top.rename("state/batches/2/1", "tree/made")
-        top.save("state/batches/2/2", "base")
-        top.save("state/batches/2/progress", bytes.encode(OldProgress {
-          progress: [:done, :started, :started, :started, :started, :started, :pending],
-        }))
-      } catch e {
-        panic("it can't be set up: {e}")
-      }
+    on_disk(top => {
+      db = top.subfolder("db")
+      db.make_folders("tree/a")
+      for name in ["kept", "held", "a/1"] { db.save("tree/{name}", "base") }
+      db.rename("state/batches/2/0", "tree/done")
+      db.rename("state/batches/2/1", "tree/made")
+      db.save("state/batches/2/2", "base")
+      db.save("state/batches/2/progress", bytes.encode(OldProgress {
+        progress: [:done, :started, :started, :started, :started, :started, :pending],
+      }))
     })
 
     write_file("feed/index", "1 held\n")
@@ -1412,8 +1410,7 @@ test "past an abandoned batch, a finished one is still known, and keeps no artic
     _ = run_abandon(1)
     _ = run_apply()
     before = database_files()
-    expect before.keys().filter_map(path => "{try path.strip_prefix("db/state/batches/")}").sorted()
-      == ["2/changes", "2/progress"]
+    expect files_in("db/state/batches").keys().sorted() == ["2/changes", "2/progress"]
 
     expect run_apply() == CommandResult {}
     expect run_abandon(2).stderr == "backfill: batch 2 has already been received\n"
@@ -1471,13 +1468,6 @@ fn damage(path: Str, how: Damage) {
   }
 }
 
-// Does something to the machine's files, between two runs.
-fn on_disk(work: fn(io.Folder) fails io.Error) {
-  main_host().run_function(() => {
-    work(io.Folder.open_to_edit(".")) catch e { panic("it can't be set up: {e}") }
-  })
-}
-
 test "a held article that's damaged or gone is taken from the feed" with scenarios {
   with_article_held(() => {
     damage(held_copy, each(Damage.all))
@@ -1494,7 +1484,7 @@ test "unless the feed has its batch intact, a damaged article stops each run unt
     expect run_abandon(1) == abandoned(1)
     damage(held_copy, each(Damage.all))
     match each("absent", "different", "new", "changes") {
-      "absent" => on_disk(top => top.remove_tree("feed/2"))
+      "absent" => take_out_of_feed(2)
       "different" => deliver(2, "replace z other")
       file => damage("feed/2/{file}", :altered)
     }
@@ -1513,9 +1503,11 @@ test "unless the feed has its batch intact, a damaged article stops each run unt
 
 // Returns the path of each file that's in a batch's slot.
 fn held_copies() -> List<Text> {
-  database_files().keys().sorted().filter(path => {
-    path.split('/').list() is ["db", "state", "batches", _, slot] and slot.to_int() is not none
-  })
+  files_in("db/state/batches")
+    .keys()
+    .filter(path => path.split('/').list() is [_, slot] and slot.to_int() is not none)
+    .map(path => "db/state/batches/{path}")
+    .sorted()
 }
 
 // Returns the batch that a run asked to have delivered again.
@@ -1537,16 +1529,14 @@ test "whatever happens to held articles, the tree only ever gets the text that w
 
     // Some of the batches that were received have left the feed, until they're asked for.
     drawn.publish_all()
-    var absent = database_files()
+    var absent = files_in("db/state/batches")
       .keys()
-      .filter_map(
-        path => (try path.strip_prefix("db/state/batches/")).strip_suffix("/changes")?.to_int()
-      )
+      .filter_map(path => path.strip_suffix("/changes")?.to_int())
     absent.retain(_ => rng.below(2) == 0)
     sent = drawn.texts()
     loop {
       write_feed(drawn)
-      for number in absent { on_disk(top => top.remove_tree("feed/{number}")) }
+      for number in absent { take_out_of_feed(number) }
       run = run_apply()
       for entry in whole_tree() { expect sent.has(entry.cut('=').1 else "") }
       if run.exit_code == 0 { break }
@@ -1582,7 +1572,7 @@ test "a damaged article only stops a run when it's due to go in, and what went b
     deliver(2, "replace absent unused\nadd a first\nreplace a second")
     _ = run_apply()
     for slot in [0, 2] { damage("db/state/batches/2/{slot}", :altered) }
-    on_disk(top => top.remove_tree("feed/2"))
+    take_out_of_feed(2)
     expect run_apply() == CommandResult {}
 
     _ = run_abandon(1)
@@ -1621,11 +1611,7 @@ test "an article that an older version was holding goes in, and is taken from th
     sums = concat([sha256.sha256("replace z new"), "changes\n", sha256.sha256("new"), "new\n"])
     saved = OldChanges { fingerprint: sha256.sha256(sums), changes: listed }
     write_file("db/state/batches/2/changes", bytes.encode(saved))
-    if each(true, false) {
-      damage(held_copy, :gone)
-    } else {
-      on_disk(top => top.remove_tree("feed/2"))
-    }
+    if each(true, false) { damage(held_copy, :gone) } else { take_out_of_feed(2) }
 
     _ = run_abandon(1)
     expect run_apply() == CommandResult { stdout: "batch 2: 1 applied, 0 skipped, 0 held\n" }
@@ -1661,21 +1647,6 @@ test "a hard-linked copy has a log of its own" with scenarios {
 
     expect log_lines() == ["1 batch 1: added a", "2 batch 2: added b"]
     expect run_command("log trial").stdout == "1 batch 1: added a\n2 batch 2: added c\n"
-  })
-}
-
-// Returns the name and bytes of each file in a folder, however many other names it has.
-fn files_in(folder: Str) -> List<(Text, List<u8>)> {
-  main_host().run_function(() => {
-    {
-      top = io.Folder.open_to_read(".").subfolder(folder)
-      top
-        .walk("", _ => true)
-        .filter(entry => entry.stat.kind is not :folder)
-        .map(entry => (entry.name, top.read(entry.name)))
-    } catch e {
-      panic("it can't be read: {e}")
-    }
   })
 }
 
@@ -1720,7 +1691,7 @@ test "a database and its hard-linked copy go their own ways, even at once and wh
     _ = run_apply()
     link_database()
     deliver(2, "add b f")
-    for (name, contents) in batch_files("remove a") { write_file("other/2/{name}", contents) }
+    deliver_to("other/2", "remove a")
 
     commands: List<Text> = ["apply db feed", "apply trial other"]
     _ = simulate(() => tasks.map_index(commands.size, at => run_command(commands[at])))
@@ -1728,8 +1699,7 @@ test "a database and its hard-linked copy go their own ways, even at once and wh
     for command in commands { expect run_command(command).exit_code == 0 }
     expect log_lines() == ["1 batch 1: added a", "2 batch 2: added b"]
     expect run_command("log trial").stdout == "1 batch 1: added a\n2 batch 2: withdrawn a\n"
-    expect files_in("db/tree").map(file => file.0) == ["a", "b"]
-      and files_in("trial/tree").is_empty()
+    expect files_in("db/tree").keys() == ["a", "b"] and files_in("trial/tree").is_empty()
   })
 }
 
@@ -1740,9 +1710,7 @@ fn set_mode(path: Str, mode: Int) {
 }
 
 // Returns the names in the folder of the batches that aren't settled.
-fn stored_batches() -> List<Text> {
-  main_host().run_function(() => io.list_names("db/state/batches") catch e { panic("{e}") })
-}
+fn stored_batches() -> List<Text> { on_disk(top => top.list_names("db/state/batches")) }
 
 fn with_read_only_folder(scene: fn()) {
   with_database("", () => {
@@ -1821,7 +1789,9 @@ test "whatever can or can't be deleted of a withdrawn folder, it's logged and th
     expect run.stderr.lines().size == if is_stuck { 1 } else { 0 }
     expect run.stderr.contains("warning") == is_stuck
     expect log_lines().size == folders.size + 1 and whole_tree().is_empty()
-    expect not database_files().any((_, contents) => contents == "withdrawn".bytes)
+
+    // The stuck file can't be opened, so this looks straight at the fake disk.
+    expect not main_host().edit_disk(disk => disk.files.values().has(copy "withdrawn".bytes))
 
     deliver(1, "")
     deliver(3, "add j/1 new")
@@ -1874,8 +1844,8 @@ test "two copies of a late batch are each judged by their own changes" with scen
     deliver(2, "remove a")
     _ = run_apply()
     (bad, good) = each(("01", "1"), ("1", "01"))
-    for (name, contents) in batch_files("add a f") { write_file("feed/{bad}/{name}", contents) }
-    for (name, contents) in batch_files("add b f") { write_file("feed/{good}/{name}", contents) }
+    deliver_to("feed/{bad}", "add a f")
+    deliver_to("feed/{good}", "add b f")
     expect outcome_of(run_apply()) == Outcome { exit_code: 1, received: [1], refused: [1] }
     expect articles() == "b=f"
   })
@@ -1887,7 +1857,7 @@ test "while a damaged article stops each run, the status counts the batches befo
     deliver(4, "add c first\nreplace c second")
     expect run_apply() == CommandResult { stdout: "batch 4: received\n" }
     damage("db/state/batches/4/1", :altered)
-    on_disk(top => top.remove_tree("feed/4"))
+    take_out_of_feed(4)
 
     deliver(1, "add a first")
     deliver(2, "remove gone")
