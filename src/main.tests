@@ -2,81 +2,39 @@
 import bytes { Bytes }
 import file_details
 import random
-import server/scenarios {
-  CommandResult, check_all_or_nothing, check_concurrent, power_loss, main_host, read_file,
-  remove_file, run_command, start_command, becomes_true, write_file,
-}
 import sha256
-import tasks
+import server/scenarios {
+  CommandResult, becomes_true, check_all_or_nothing, check_concurrent, main_host, power_loss,
+  read_file, remove_file, run_command, start_command, write_file,
+}
 import ./backlog { Digest, Progress }
 import ./changes { Change }
 import ./history { History, Outcome }
 import ./log_model
 import ./model
 import ./publisher { batch_files }
+import ./end_to_end/disk {
+  Damage, articles, damage, database_files, deliver, deliver_to, files_in, held_copies, on_disk,
+  stored_batches, take_out_of_feed, whole_tree,
+}
+import ./end_to_end/drawn {
+  abandon_and_compare, apply_and_compare, begin_history, finish_history, with_history, write_feed,
+}
+import ./end_to_end/runs {
+  abandoned, log_lines, outcome_of, run_abandon, run_apply, run_at_once, run_status,
+}
+
+// Runs a scene on a machine that has the program and these files.
+pub fn with_files(files: [(Str, [u8])], scene: fn()) {
+  scenarios.run(main, autostart: false, files: files, scene: scene)
+}
 
 // Runs a scene on a machine that has an empty database in db, and this index in feed.
-fn with_database(index_text: Str, scene: fn()) {
-  scenarios.run(main, autostart: false, files: [("feed/index", index_text)], () => {
+pub fn with_database(index_text: Str, scene: fn()) {
+  with_files([("feed/index", index_text)], () => {
     expect run_command("init db") == CommandResult {}
     scene()
   })
-}
-
-fn deliver(number: Int, changes: Str) { deliver_to("feed/{number}", changes) }
-
-fn deliver_to(folder: Str, changes: Str) {
-  for (name, contents) in batch_files(changes) { write_file("{folder}/{name}", contents) }
-}
-
-fn take_out_of_feed(number: Int) { on_disk(top => top.remove_tree("feed/{number}")) }
-
-fn run_apply() -> CommandResult { run_command("apply db feed") }
-
-fn run_status() -> CommandResult { run_command("status db feed") }
-
-// Reads or changes the machine's files, outside any run.
-fn on_disk<R: Owned>(work: fn(io.Folder) -> R fails io.Error) -> R {
-  main_host().run_function(() => {
-    work(io.Folder.open_to_edit(".")) catch e { panic("the test can't use the disk: {e}") }
-  })
-}
-
-// Returns each path below a folder, with the file's bytes, or none if it's a folder. It takes its
-// turn as the status does, so it never sees half of a watcher's pass.
-fn entries_in(folder: Str) -> Map<Text, List<u8>?> {
-  on_disk(top => {
-    _lock = top.subfolder("db").lock(shared: true)
-    inside = top.subfolder(folder)
-    var entries = Map<Text, List<u8>?>()
-    for entry in inside.walk("", _ => true) {
-      entries[entry.name] = match entry.stat.kind {
-        :folder => none
-        :file => inside.read(entry.name)
-        else => copy "(not a file)".bytes
-      }
-    }
-
-    entries
-  })
-}
-
-fn files_in(folder: Str) -> Map<Text, List<u8>> {
-  Map.of_pairs(entries_in(folder).filter_map((path, contents) => (path, try contents)))
-}
-
-fn database_files() -> Map<Text, List<u8>> { files_in("db") }
-
-// Returns each article's path and contents.
-fn articles() -> Text {
-  files_in("db/tree").map((path, contents) => "{path}={contents.utf8_lossy()}").sorted().join(" ")
-}
-
-// Returns each path in the tree and what's there, as the model lists them.
-fn whole_tree() -> List<Text> {
-  entries_in("db/tree")
-    .map((path, contents) => "{path}={contents?.utf8_lossy() else model.folder}")
-    .sorted()
 }
 
 test "receiving a batch twice changes nothing, under any spelling of its number" with scenarios {
@@ -316,7 +274,7 @@ test "an index that's read halfway through a batch's lines doesn't cost that bat
 }
 
 test "a database can start from a baseline, and ignores the batches that made it" with scenarios {
-  scenarios.run(main, autostart: false, files: [("db/tree/a/1", "base")], () => {
+  with_files([("db/tree/a/1", "base")], () => {
     expect run_command("init db --first 1275") == CommandResult {}
     deliver(1274, "remove a")
     deliver(1275, "move a b")
@@ -412,53 +370,6 @@ test "in any order of arrival, the tree has just the changes that can't be affec
     expect whole_tree() == model.tree_after(batches.flat_map(batch => batch.edits))
     expect run_status() == CommandResult { stdout: "complete through batch {batches.size}\n" }
   })
-}
-
-// Runs a scene on a machine whose database has just been made from the history's baseline.
-fn with_history(seed: u64, scene: fn(edit History)) {
-  var drawn = History(seed)
-  baseline = drawn.baseline_files().map(((path, contents)) => ("db/tree/{path}", contents))
-  files = baseline.map(file => (file.0[..], file.1.bytes))
-  scenarios.run(main, autostart: false, files: files, () => {
-    expect run_command("init db --first {drawn.first}") == CommandResult {}
-    scene(edit drawn)
-  })
-}
-
-// Replaces all that's in the feed.
-fn write_feed(drawn: History) {
-  on_disk(top => top.remove_tree("feed"))
-  for (name, contents) in drawn.feed_files() { write_file("feed/{name}", contents) }
-}
-
-fn outcome_of(run: CommandResult) -> Outcome {
-  Outcome {
-    exit_code: run.exit_code,
-    received: run.stdout.lines()
-      .filter_map(line => (try line.strip_suffix(": received")).trim_prefix("batch ").to_int()),
-    refused: run.stderr.lines()
-      .filter_map(line => (try line.strip_prefix("backfill: batch ")).cut(' ').0.to_int()),
-  }
-}
-
-// Applies the feed as it is now, and compares the run, its tree and its log with the plain
-// version's.
-fn apply_and_compare(edit drawn: History) -> Outcome {
-  write_feed(drawn)
-  outcome = outcome_of(run_apply())
-  expect outcome == drawn.apply()
-  expect whole_tree() == drawn.tree_now()
-  expect log_model.is_log_of(log_lines(), drawn.turns_now())
-  outcome
-}
-
-// Delivers all that's left, and sends each batch again if it's refused.
-fn finish_history(edit drawn: History) {
-  drawn.publish_all()
-  loop {
-    number = apply_and_compare(edit drawn).refused.last() else break
-    drawn.resend(number)
-  }
 }
 
 test "whatever the index says and however batches arrive, the tree ends up as it would in order" (
@@ -622,14 +533,6 @@ test "the status never calls a change blocked that the next run will finish" wit
   })
 }
 
-// Gets partway through a history, with more in the feed that no run has seen.
-fn begin_history(edit drawn: History) {
-  for _ in 0..2 { drawn.publish_more() }
-  _ = apply_and_compare(edit drawn)
-  for _ in 0..3 { drawn.publish_more() }
-  write_feed(drawn)
-}
-
 test "whatever fails in a run on drawn batches, the next one leaves what it should have" (seed: u64)
     with scenarios {
   set_time_limit(300s)
@@ -756,13 +659,6 @@ test "whichever name on the way to its feed changes, a watcher follows it or sto
       expect watcher.stderr() == "backfill: site/current/feed: no such file or folder\n"
     }
   })
-}
-
-// Returns what a `log` with these options prints. It has to succeed.
-fn log_lines(options: Str = "") -> List<Text> {
-  run = run_command("log db {options}")
-  expect run.exit_code == 0 and run.stderr == ""
-  run.stdout.lines().map(line => line)
 }
 
 const early_entries: List<Text> = [
@@ -1029,7 +925,7 @@ test "whatever fails beside two runs and a trim, a reader gets each entry once o
   with_early_entries(() => {
     all = early_entries + late_entries
     commands: List<Text> = ["apply db feed", "log db --after 6", "trim db 7", "apply db feed"]
-    runs = simulate(() => tasks.map_index(commands.size, at => run_command(commands[at])))
+    runs = simulate(() => run_at_once(commands))
     printed = runs[1].stdout.lines().map(line => "{line}")
     expect late_entries.starts_with(printed)
 
@@ -1048,12 +944,6 @@ test "whatever fails beside two runs and a trim, a reader gets each entry once o
 
     expect printed + rest.stdout.lines().map(line => "{line}") == late_entries
   })
-}
-
-fn run_abandon(number: Int) -> CommandResult { run_command("abandon db {number}") }
-
-fn abandoned(number: Int) -> CommandResult {
-  CommandResult { stdout: "batch {number}: abandoned\n" }
 }
 
 // Batches 2 and 4 are missing. The first holds a withdrawal and an add, and the second a replace.
@@ -1252,18 +1142,6 @@ test "an abandoned batch that turns up before anything has gone ahead keeps its 
   })
 }
 
-// Tries to abandon some batches, and compares each answer with the plain version's.
-fn abandon_and_compare(edit drawn: History) {
-  for number in drawn.draw_numbers() {
-    run = run_abandon(number)
-    if drawn.abandon(number) {
-      expect run == abandoned(number)
-    } else {
-      expect run.exit_code == 2 and run.stdout == ""
-    }
-  }
-}
-
 test "whichever batches are abandoned, the tree ends up as it would in order once they turn up" (
   seed: u64,
 ) with scenarios {
@@ -1339,7 +1217,7 @@ test "whatever fails in several runs at once, a batch that was called abandoned 
   set_time_limit(300s)
   with_two_missing(() => {
     commands: List<Text> = ["abandon db 2", "apply db feed", "abandon db 4", "abandon db 2"]
-    runs = simulate(() => tasks.map_index(commands.size, at => run_command(commands[at])))
+    runs = simulate(() => run_at_once(commands))
     power_loss()
     expect run_apply().exit_code == 0
     for number in [2, 4] {
@@ -1448,26 +1326,6 @@ const held_copy = "db/state/batches/2/0"
 
 const deliver_again = "backfill: {held_copy}: damaged, so deliver batch 2 again\n"
 
-type Damage = cut_short | altered | grown | gone | a_folder | a_link
-
-fn damage(path: Str, how: Damage) {
-  contents = read_file(path) else panic("only files are damaged")
-  match how {
-    :cut_short => write_file(path, contents[..contents.size - 1])
-    :altered => write_file(path, contents.upper_ascii())
-    :grown => write_file(path, "{contents}\n")
-    :gone => remove_file(path)
-    :a_folder => {
-      remove_file(path)
-      write_file("{path}/inside", contents)
-    }
-    :a_link => {
-      remove_file(path)
-      on_disk(top => file_details.make_symlink_below(top, path, "changes"))
-    }
-  }
-}
-
 test "a held article that's damaged or gone is taken from the feed" with scenarios {
   with_article_held(() => {
     damage(held_copy, each(Damage.all))
@@ -1499,15 +1357,6 @@ test "unless the feed has its batch intact, a damaged article stops each run unt
     expect run_apply() == CommandResult { stdout: "batch 2: 1 applied, 0 skipped, 0 held\n" }
     expect articles() == "z=new" and log_lines() == ["1 batch 2: replaced z"]
   })
-}
-
-// Returns the path of each file that's in a batch's slot.
-fn held_copies() -> List<Text> {
-  files_in("db/state/batches")
-    .keys()
-    .filter(path => path.split('/').list() is [_, slot] and slot.to_int() is not none)
-    .map(path => "db/state/batches/{path}")
-    .sorted()
 }
 
 // Returns the batch that a run asked to have delivered again.
@@ -1694,7 +1543,7 @@ test "a database and its hard-linked copy go their own ways, even at once and wh
     deliver_to("other/2", "remove a")
 
     commands: List<Text> = ["apply db feed", "apply trial other"]
-    _ = simulate(() => tasks.map_index(commands.size, at => run_command(commands[at])))
+    _ = simulate(() => run_at_once(commands))
     power_loss()
     for command in commands { expect run_command(command).exit_code == 0 }
     expect log_lines() == ["1 batch 1: added a", "2 batch 2: added b"]
@@ -1708,9 +1557,6 @@ fn set_mode(path: Str, mode: Int) {
 
   on_disk(top => file_details.set_metadata(top, path, mode: mode))
 }
-
-// Returns the names in the folder of the batches that aren't settled.
-fn stored_batches() -> List<Text> { on_disk(top => top.list_names("db/state/batches")) }
 
 fn with_read_only_folder(scene: fn()) {
   with_database("", () => {
