@@ -125,7 +125,7 @@ pub fn History.feed_files(self) -> List<(Text, Text)> {
     }
 
     if batch.delivery is :absent { continue }
-    var listed = batch_files(batch.edits.map(step => step.line()).join("\n"))
+    var listed = batch_files(model.changes_text(batch.edits))
     if batch.delivery is :damaged { listed[listed.size - 2].1.add("#") }
     for (name, contents) in listed { files.push(("{batch.number}/{name}", contents)) }
   }

@@ -74,6 +74,18 @@ fn make_parents(edit tree: Map<Text, Text>, path: Str) -> Bool {
 // `announced` is none if the batch isn't in the index.
 pub data Published { edits: List<Edit>, announced: List<Text>?, has_arrived: Bool = false }
 
+pub fn changes_text(edits: [Edit]) -> Text { edits.map(step => step.line()).join("\n") }
+
+// Returns the index for these batches, numbered from 1.
+pub fn index_text(batches: [Published]) -> Text {
+  var text = ""
+  for at, batch in batches {
+    if batch.announced is some(paths) { text.add("{at + 1} {paths.join(" ")}\n") }
+  }
+
+  text
+}
+
 // Returns the edits that have arrived and that no missing batch can affect, in order.
 pub fn independent_edits(batches: [Published]) -> List<Edit> {
   var free = List<Edit>(), doubtful = List<Text>()

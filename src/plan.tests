@@ -59,6 +59,6 @@ test "a batch takes as many rounds as its longest chain of overlapping changes" 
     chains.push(longest + 1)
   }
 
-  plan = plan_for("", [(1, edits.map(step => step.line()).join("\n"))])
+  plan = plan_for("", [(1, model.changes_text(edits))])
   expect plan.rounds().size == (chains.max() else 0)
 }
