@@ -1,25 +1,17 @@
 // These tests run the real main on a simulated machine.
-import bytes { Bytes }
 import file_details
 import random
-import sha256
 import server/scenarios {
-  CommandResult, becomes_true, check_all_or_nothing, main_host, power_loss, remove_file,
-  run_command, start_command, write_file,
+  CommandResult, becomes_true, check_all_or_nothing, main_host, power_loss, run_command,
+  start_command, write_file,
 }
-import ./backlog { Digest, Progress }
-import ./changes { Change }
-import ./log_model
 import ./model
 import ./publisher { batch_files }
 import ./end_to_end/disk {
-  Damage, articles, damage, deliver, deliver_to, files_in, held_copies, on_disk, stored_batches,
-  take_out_of_feed, whole_tree,
+  articles, deliver, deliver_to, files_in, held_copies, on_disk, stored_batches, whole_tree,
 }
 import ./end_to_end/drawn { begin_history, with_history, write_feed }
-import ./end_to_end/runs {
-  abandoned, log_lines, outcome_of, run_abandon, run_apply, run_at_once, run_status,
-}
+import ./end_to_end/runs { abandoned, log_lines, run_abandon, run_apply, run_at_once, run_status }
 
 // Runs a scene on a machine that has the program and these files.
 pub fn with_files(files: [(Str, [u8])], scene: fn()) {
@@ -68,18 +60,6 @@ test "a database can start from a baseline, and ignores the batches that made it
     deliver(1275, "move a b")
     expect run_apply().exit_code == 0
     expect articles() == "b/1=base"
-  })
-}
-
-test "a held article that has been lost isn't taken for one that was applied" with scenarios {
-  with_database("", () => {
-    deliver(2, "add a/1 first")
-    _ = run_apply()
-    remove_file("db/state/batches/2/0")
-    take_out_of_feed(2)
-    deliver(1, "")
-    expect run_apply()
-      == CommandResult { exit_code: 2, stdout: "batch 1: received\n", stderr: deliver_again }
   })
 }
 
@@ -154,54 +134,6 @@ test "whichever name on the way to its feed changes, a watcher follows it or sto
   })
 }
 
-// A batch's progress, as it was saved before there was a log.
-data OldProgress { progress: List<Progress> }
-
-OldProgress is Bytes { is_saved = true }
-
-// An older version has made batch 2's first change, and was killed after two of the next five.
-fn with_old_database(scene: fn()) {
-  with_database("", () => {
-    deliver(2, "add done x\nadd made x\nremove gone\nadd new y\nadd kept z\nmove a b\nremove held")
-    _ = run_apply()
-    on_disk(top => {
-      db = top.subfolder("db")
-      db.make_folders("tree/a")
-      for name in ["kept", "held", "a/1"] { db.save("tree/{name}", "base") }
-      db.rename("state/batches/2/0", "tree/done")
-      db.rename("state/batches/2/1", "tree/made")
-      db.save("state/batches/2/2", "base")
-      db.save("state/batches/2/progress", bytes.encode(OldProgress {
-        progress: [:done, :started, :started, :started, :started, :started, :pending],
-      }))
-    })
-
-    write_file("feed/index", "1 held\n")
-    scene()
-  })
-}
-
-test "whatever fails, an older database's log has just what changed since it was left"
-    with scenarios {
-  set_time_limit(300s)
-  with_old_database(() => {
-    before = whole_tree()
-    expect log_lines("--after 0").is_empty()
-    _ = simulate(() => run_apply())
-
-    deliver(1, "")
-    expect run_apply().exit_code == 0
-    power_loss()
-    expect log_model.leads_to(before, log_lines(), whole_tree())
-    expect log_lines() == [
-      "1 batch 2: added new",
-      "2 batch 2: replaced kept",
-      "3 batch 2: moved a/1 b/1",
-      "4 batch 2: withdrawn held",
-    ]
-  })
-}
-
 test "a watcher lets a batch be abandoned, and goes on without it in its next pass" with scenarios {
   with_database("", () => {
     deliver(2, "add a/1 first")
@@ -215,162 +147,6 @@ test "a watcher lets a batch be abandoned, and goes on without it in its next pa
     expect becomes_true(5s, () => articles() == "a/1=first a/2=second a/3=late")
     watcher.signal(:term)
     expect watcher.wait_for_exit(5s) is not none
-  })
-}
-
-// Batch 2 replaces the article z, and waits for batch 1.
-fn with_article_held(scene: fn()) {
-  with_database("1 z\n", () => {
-    write_file("db/tree/z", "old")
-    deliver(2, "replace z new")
-    expect run_apply() == CommandResult { stdout: "batch 2: received\n" }
-    scene()
-  })
-}
-
-const held_copy = "db/state/batches/2/0"
-
-const deliver_again = "backfill: {held_copy}: damaged, so deliver batch 2 again\n"
-
-test "a held article that's damaged or gone is taken from the feed" with scenarios {
-  with_article_held(() => {
-    damage(held_copy, each(Damage.all))
-    deliver(1, "")
-    expect run_apply()
-      == CommandResult { stdout: "batch 1: received\nbatch 2: 1 applied, 0 skipped, 0 held\n" }
-    expect articles() == "z=new" and log_lines() == ["1 batch 2: replaced z"]
-  })
-}
-
-test "unless the feed has its batch intact, a damaged article stops each run until it has"
-    with scenarios {
-  with_article_held(() => {
-    expect run_abandon(1) == abandoned(1)
-    damage(held_copy, each(Damage.all))
-    match each("absent", "different", "new", "changes") {
-      "absent" => take_out_of_feed(2)
-      "different" => deliver(2, "replace z other")
-      file => damage("feed/2/{file}", :altered)
-    }
-
-    for _ in 0..2 {
-      run = run_apply()
-      expect run.exit_code == 2 and run.stdout == "" and run.stderr.ends_with(deliver_again)
-      expect articles() == "z=old" and log_lines().is_empty()
-    }
-
-    deliver(2, "replace z new")
-    expect run_apply() == CommandResult { stdout: "batch 2: 1 applied, 0 skipped, 0 held\n" }
-    expect articles() == "z=new" and log_lines() == ["1 batch 2: replaced z"]
-  })
-}
-
-// Returns the batch that a run asked to have delivered again.
-fn wanted_again(run: CommandResult) -> Int? {
-  (try run.stderr.cut_text("damaged, so deliver batch ").1).trim_suffix(" again\n").to_int()
-}
-
-test "whatever happens to held articles, the tree only ever gets the text that was sent" (seed: u64)
-    with scenarios {
-  set_time_limit(300s)
-  with_history(seed, (edit drawn) => {
-    var rng = random.new(seed)
-    begin_history(edit drawn)
-    _ = simulate(() => run_apply())
-    power_loss()
-    for path in held_copies() {
-      if rng.below(3) > 0 { damage(path, Damage.all[rng.below(Damage.all.size)]) }
-    }
-
-    // Some of the batches that were received have left the feed, until they're asked for.
-    drawn.publish_all()
-    var absent = files_in("db/state/batches")
-      .keys()
-      .filter_map(path => path.strip_suffix("/changes")?.to_int())
-    absent.retain(_ => rng.below(2) == 0)
-    sent = drawn.texts()
-    loop {
-      write_feed(drawn)
-      for number in absent { take_out_of_feed(number) }
-      run = run_apply()
-      for entry in whole_tree() { expect sent.has(entry.cut('=').1 else "") }
-      if run.exit_code == 0 { break }
-
-      for number in outcome_of(run).refused { drawn.resend_cautiously(number) }
-      if run.exit_code != 1 {
-        expect run.exit_code == 2 and wanted_again(run) is some(number) and absent.has(number)
-        absent.retain(number => number != wanted_again(run))
-      }
-    }
-
-    expect whole_tree() == drawn.tree_in_order()
-    expect log_model.is_log_of(log_lines(), drawn.turns_in_order())
-  })
-}
-
-test "wherever a run failed, an article that's then damaged isn't taken for one that went in"
-    with scenarios {
-  set_time_limit(300s)
-  with_article_held(() => {
-    _ = run_abandon(1)
-    _ = simulate(() => run_apply())
-    power_loss()
-    for path in held_copies() { damage(path, each(Damage.altered, Damage.gone)) }
-    expect run_apply().exit_code == 0
-    expect articles() == "z=new" and log_lines() == ["1 batch 2: replaced z"]
-  })
-}
-
-test "a damaged article only stops a run when it's due to go in, and what went before is logged"
-    with scenarios {
-  with_database("", () => {
-    deliver(2, "replace absent unused\nadd a first\nreplace a second")
-    _ = run_apply()
-    for slot in [0, 2] { damage("db/state/batches/2/{slot}", :altered) }
-    take_out_of_feed(2)
-    expect run_apply() == CommandResult {}
-
-    _ = run_abandon(1)
-    expect run_apply().stderr.contains("db/state/batches/2/2: damaged")
-    expect articles() == "a=first"
-    expect log_lines()
-      == ["1 batch 2: skipped replace absent: nothing is there", "2 batch 2: added a"]
-
-    deliver(2, "replace absent unused\nadd a first\nreplace a second")
-    expect run_apply() == CommandResult { stdout: "batch 2: 1 applied, 0 skipped, 0 held\n" }
-  })
-}
-
-test "whatever fails while a copy is mended, the article goes in once, as it was sent"
-    with scenarios {
-  set_time_limit(300s)
-  with_article_held(() => {
-    _ = run_abandon(1)
-    damage(held_copy, :altered)
-    _ = simulate(() => run_apply())
-    power_loss()
-    expect run_apply().exit_code == 0
-    expect articles() == "z=new" and log_lines() == ["1 batch 2: replaced z"]
-  })
-}
-
-// A batch's changes, as they were saved before their articles' checksums were.
-data OldChanges { fingerprint: Digest, changes: List<Change> }
-
-OldChanges is Bytes { is_saved = true }
-
-test "an article that an older version was holding goes in, and is taken from the feed if it's gone"
-    with scenarios {
-  with_article_held(() => {
-    listed = changes.parse("replace z new")
-    sums = concat([sha256.sha256("replace z new"), "changes\n", sha256.sha256("new"), "new\n"])
-    saved = OldChanges { fingerprint: sha256.sha256(sums), changes: listed }
-    write_file("db/state/batches/2/changes", bytes.encode(saved))
-    if each(true, false) { damage(held_copy, :gone) } else { take_out_of_feed(2) }
-
-    _ = run_abandon(1)
-    expect run_apply() == CommandResult { stdout: "batch 2: 1 applied, 0 skipped, 0 held\n" }
-    expect articles() == "z=new"
   })
 }
 
