@@ -90,6 +90,19 @@ printf '%s\n' "add deep/${deep}1 new" "move deep/${deep}1 shallow" "remove deep"
 test "$(cat db/tree/shallow)" = 'from 3'
 test ! -e db/tree/deep
 
+echo "A command whose output can't be written exits with 101."
+mkdir -p full/feed
+(
+  cd full
+  "$PROGRAM" init db
+  echo 'add a new' | publish 2
+  for command in 'apply db feed' 'status db feed' 'abandon db 1'; do
+    code=0
+    "$PROGRAM" $command > /dev/full || code=$?
+    test $code = 101
+  done
+)
+
 echo "A watcher goes ahead of a gap, and releases the rest when it's filled."
 timeout 100 "$PROGRAM" watch db feed > watched 2> complaints &
 watcher=$!

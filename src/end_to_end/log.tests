@@ -154,6 +154,13 @@ test "a path picks the entries at or below it, under their own numbers" with sce
   })
 }
 
+test "if an option is given twice, the last counts" with scenarios {
+  with_early_entries(() => {
+    expect numbers_for("--after 5 --after 3") == "4 5 6"
+    expect numbers_for("--path cell --path old") == "5 6"
+  })
+}
+
 test "a path that can't be in the tree is refused" with scenarios {
   with_database("", () => {
     expect run_command("log db --path={each("", "/a", "a//b", "./a", "a/../b")}") == CommandResult {

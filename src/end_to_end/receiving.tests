@@ -50,6 +50,16 @@ test "a batch is still known once it's settled" with scenarios {
   })
 }
 
+test "a received batch is known by its checksums, so an edit to its changes alone is passed over"
+    with scenarios {
+  with_database("", () => {
+    deliver(1, "add a/1 first")
+    _ = run_apply()
+    write_file("feed/1/changes", "remove a/1")
+    expect run_apply() == CommandResult {} and articles() == "a/1=first"
+  })
+}
+
 test "a damaged batch changes nothing, and is taken once it's whole" with scenarios {
   with_database("", () => {
     before = database_files()

@@ -1,10 +1,12 @@
 // `watch`.
 import file_details
-import server/scenarios { becomes_true, start_command, write_file }
+import server/scenarios {
+  CommandResult, becomes_true, main_host, run_command, start_command, write_file,
+}
 import ../main { with_database }
 import ../publisher { batch_files }
 import ./disk { articles, deliver, deliver_to, on_disk }
-import ./runs { abandoned, log_lines, run_abandon, run_status }
+import ./runs { abandoned, log_lines, run_abandon, run_apply, run_status }
 
 test "a watcher applies each batch as it arrives, and lets the status be read" with scenarios {
   with_database("", () => {
@@ -46,6 +48,17 @@ test "a watcher lets a batch be abandoned, and goes on without it in its next pa
     expect becomes_true(5s, () => articles() == "a/1=first a/2=second a/3=late")
     watcher.signal(:term)
     expect watcher.wait_for_exit(5s) is not none
+  })
+}
+
+test "a watcher stops if it can't watch each folder, even those of received batches"
+    with scenarios {
+  with_database("", () => {
+    for number in 1..=3 { deliver(number, "") }
+    _ = run_apply()
+    main_host().edit_disk(disk => { disk.max_watches = 3 })
+    expect run_command("watch db feed")
+      == CommandResult { exit_code: 2, stderr: "backfill: feed: too many files are open\n" }
   })
 }
 
