@@ -3,25 +3,14 @@
 
 Cost is counted in processor time, which depends little on how busy the machine is.
 """
-import hashlib
 import os
-import resource
-import subprocess
-import sys
 
-PROGRAM = os.environ["PROGRAM"]
-DEPTH = int(sys.argv[1]) if len(sys.argv) > 1 else 3000
+from helpers import deliver, run, size_argument
+
+DEPTH = size_argument(3000)
 SECONDS = 20  # for each run. The slowest takes under 3.
 DEEP = "d/" * (DEPTH - 1)
 number = 0
-
-
-def limit_time():
-    resource.setrlimit(resource.RLIMIT_CPU, (SECONDS, SECONDS))
-
-
-def run(*words):
-    return subprocess.check_output([PROGRAM, *words], text=True, preexec_fn=limit_time)
 
 
 def apply(change, *events):
@@ -29,17 +18,9 @@ def apply(change, *events):
     global number
     number += 1
     print(change, flush=True)
-    files = {"changes": change.replace("…", DEEP), "f": "text"}
-    files["SHA256SUMS"] = "".join(
-        f"{hashlib.sha256(text.encode()).hexdigest()}  {name}\n" for name, text in files.items()
-    )
-    os.makedirs(f"feed/{number}")
-    for name, text in files.items():
-        with open(f"feed/{number}/{name}", "w") as file:
-            file.write(text)
-
-    run("apply", "db", "feed")
-    entries = run("log", "db").splitlines()
+    deliver(number, [change.replace("…", DEEP)])
+    run("apply", "db", "feed", cpu_seconds=SECONDS)
+    entries = run("log", "db", cpu_seconds=SECONDS).lines()
     found = [line.split(": ", 1)[1] for line in entries if f" batch {number}: " in line]
     assert found == [event.replace("…", DEEP) for event in events]
 

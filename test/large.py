@@ -4,15 +4,13 @@
 The tree has to end up as a plain in-order run over nested dictionaries makes it, and so does a
 reader that follows the log between the kills. Pass a number of batches to try another size.
 """
-import hashlib
 import os
 import random
 import subprocess
-import sys
-import time
 
-PROGRAM = os.environ["PROGRAM"]
-BATCHES = int(sys.argv[1]) if len(sys.argv) > 1 else 20
+from helpers import deliver, read, run, size_argument, start
+
+BATCHES = size_argument(20)
 CHANGES_PER_BATCH = 2000
 JOURNALS = 20 * BATCHES
 rng = random.Random(1)
@@ -46,32 +44,8 @@ def make_batch(number, tree):
     return changes
 
 
-def write(path, text):
-    with open(path, "w") as file:
-        file.write(text)
-
-
-def read(path):
-    with open(path) as file:
-        return file.read()
-
-
-def deliver(number, changes):
-    files = {change[2]: change[2] for change in changes if change[0] in ("add", "replace")}
-    files["changes"] = "".join(" ".join(change) + "\n" for change in changes)
-    files["SHA256SUMS"] = "".join(
-        f"{hashlib.sha256(text.encode()).hexdigest()}  {name}\n" for name, text in files.items()
-    )
-    os.mkdir(f"feed/{number}")
-    for name, text in files.items():
-        write(f"feed/{number}/{name}", text)
-
-
-def run(command):
-    began = time.monotonic()
-    output = subprocess.check_output([PROGRAM, command, "db", "feed"], text=True)
-    print(f"{command}: {time.monotonic() - began:.1f} s, {len(output.splitlines())} lines")
-    return output
+def publish(number):
+    deliver(number, [" ".join(change) for change in batches[number]])
 
 
 followed, last_seen = {}, 0
@@ -80,8 +54,7 @@ followed, last_seen = {}, 0
 def follow_log():
     """Replays the new entries on {path: the batch that wrote it}, and trims them."""
     global last_seen
-    command = [PROGRAM, "log", "db", "--after", str(last_seen)]
-    for line in subprocess.check_output(command, text=True).splitlines():
+    for line in run("log", "db", "--after", last_seen).lines():
         number, _, batch, event, path, *rest = line.split()
         last_seen += 1
         assert int(number) == last_seen
@@ -95,21 +68,22 @@ def follow_log():
             del followed[path]
         else:
             followed[path] = batch.rstrip(":")
-    subprocess.check_call([PROGRAM, "trim", "db", str(last_seen)])
+    run("trim", "db", last_seen)
 
 
 def apply_with_kills():
     """Sends each run SIGKILL a little later than the last, until one has time to finish."""
     kills, seconds = 0, 0.01
     while True:
-        try:
-            command = [PROGRAM, "apply", "db", "feed"]
-            subprocess.run(command, stdout=subprocess.DEVNULL, timeout=seconds, check=True)
-            print(f"apply: finished after {kills} kills")
-            return
-        except subprocess.TimeoutExpired:
-            kills, seconds = kills + 1, seconds * 1.3
-            follow_log()
+        with start("apply", "db", "feed", stdout=subprocess.DEVNULL) as child:
+            try:
+                assert child.wait(seconds) == 0
+                print(f"apply: finished after {kills} kills")
+                return
+            except subprocess.TimeoutExpired:
+                child.kill()
+        kills, seconds = kills + 1, seconds * 1.3
+        follow_log()
 
 
 expected = {}
@@ -122,20 +96,20 @@ with open("feed/index", "w") as index:
         touched = {change[1] for change in changes} | {c[2] for c in changes if c[0] == "move"}
         print(number, *sorted(touched), file=index)
 
-subprocess.check_call([PROGRAM, "init", "db"])
-for number, changes in batches.items():
+run("init", "db")
+for number in batches:
     if number not in late:
-        deliver(number, changes)
+        publish(number)
 
-run("apply")
-assert "batch 2 is missing, and blocks" in run("status")
+run("apply", "db", "feed")
+assert "batch 2 is missing, and blocks" in run("status", "db", "feed").stdout
 
 for number in late:
-    deliver(number, batches[number])
+    publish(number)
     apply_with_kills()
 
-assert run("status") == f"complete through batch {BATCHES}\n"
-assert run("apply") == ""
+assert run("status", "db", "feed").stdout == f"complete through batch {BATCHES}\n"
+assert run("apply", "db", "feed").stdout == ""
 
 found = {
     journal: {name: read(f"db/tree/{journal}/{name}") for name in os.listdir(f"db/tree/{journal}")}
