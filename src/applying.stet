@@ -22,7 +22,7 @@ pub fn finish_interrupted(edit db: Database, source: Feed) {
       if db.received.progress_at(other, at) == :started { numbers[turn..].has(other) }
     }
 
-    started = db.received.batch(number).started()
+    started = db.received.loaded(number)?.started() else continue
     if started.is_empty() { continue }
 
     round = Round { batch: number, positions: started }

@@ -11,28 +11,16 @@ pub type Digest = [u8; 32]
 // that was skipped is `done`.
 pub type Progress = pending | started | done
 
-// An abandoned batch has no fingerprint. It has no changes either, so nothing waits for it.
-// A shelved batch is finished, and its changes are left on the disk until they're needed.
-pub data Batch {
-  fingerprint: Digest?,
-  changes: List<Change>,
-  progress: List<Progress>,
-  is_shelved: Bool = false,
-}
+// A batch that has been received, with how far each of its changes has got.
+pub data Batch { fingerprint: Digest, changes: List<Change>, progress: List<Progress> }
 
 pub fn Batch.new(fingerprint: Digest, take changes: List<Change>) -> Batch {
   progress = List.filled(changes.size, Progress.pending)
   Batch { fingerprint, changes, progress }
 }
 
-pub fn Batch.abandoned() -> Batch { Batch { fingerprint: none, changes: [], progress: [] } }
-
-pub fn Batch.shelved(fingerprint: Digest) -> Batch {
-  Batch { fingerprint, changes: [], progress: [], is_shelved: true }
-}
-
 pub spec fn Batch.is_new(self) -> Bool {
-  not @is_shelved and every at in 0..@changes.size { @progress.get(at) == :pending }
+  every at in 0..@changes.size { @progress.get(at) == :pending }
 }
 
 pub fn Batch.unfinished(self) -> Int { @progress.count(progress => progress != :done) }
@@ -48,6 +36,20 @@ pub fn Batch.started(self) -> List<Size> {
   positions
 }
 
+// What's known of a batch that's neither missing nor settled.
+pub type Standing =
+  | loaded(Batch)
+  | shelved(fingerprint: Digest)  // It's finished, and its changes stay on the disk until needed.
+  | abandoned                     // It hasn't been received, and nothing waits for it.
+
+pub fn Standing.fingerprint(self) -> Digest? {
+  match self {
+    :loaded(batch) => batch.fingerprint
+    :shelved(fingerprint) => fingerprint
+    :abandoned => none
+  }
+}
+
 // The batches from `first` up to the first that was missing, abandoned or unfinished when a run
 // last reached its end. Nothing can come before them any more, so all that's kept is how to
 // recognize them.
@@ -58,7 +60,7 @@ pub Settled is Bytes { is_saved = true }
 pub fn Settled.next(self) -> Int { @first + @fingerprints.size }
 
 // `open` has the other batches that have been received or abandoned, by number.
-pub type Backlog { pub readonly settled: Settled, pub readonly open: SortedMap<Int, Batch> }
+pub type Backlog { pub readonly settled: Settled, pub readonly open: SortedMap<Int, Standing> }
   claim @open.is_valid()
   claim every entry in @open.entries() {
     @settled.first + @settled.fingerprints.size <= entry.key < Int.max_value()
@@ -85,8 +87,14 @@ pub fn Backlog.lacks(self, number: Int) -> Bool {
     and not @open.has(number)
 }
 
-pub fn Backlog.is_abandoned(self, number: Int) -> Bool {
-  @open.get(number) is some(batch) and batch.fingerprint is none
+pub fn Backlog.is_abandoned(self, number: Int) -> Bool { @open.get(number) is some(:abandoned) }
+
+pub fn Backlog.is_shelved(self, number: Int) -> Bool { @open.get(number) is some(:shelved(_)) }
+
+// Returns the batch, if its changes are in memory.
+pub fn Backlog.loaded(self, number: Int) -> read Batch? {
+  :loaded(batch) = try @open.get(number) else return none
+  batch
 }
 
 // Returns the numbers of the abandoned batches, lowest first.
@@ -105,15 +113,15 @@ pub fn Backlog.first_incomplete(self) -> Int {
 }
 
 fn Backlog.is_complete(self, number: Int) -> Bool {
-  @open.get(number) is some(batch) and batch.unfinished() == 0
+  @open.has(number) and (@loaded(number)?.unfinished() else 0) == 0
 }
 
 pub spec fn Backlog.change_at(self, number: Int, at: Int) -> Change? {
-  (try @open.get(number)).changes.get(at)
+  (try @loaded(number)).changes.get(at)
 }
 
 pub spec fn Backlog.progress_at(self, number: Int, at: Int) -> Progress? {
-  (try @open.get(number)).progress.get(at)
+  (try @loaded(number)).progress.get(at)
 }
 
 // No change is halfway, so all that have had their turn are in the tree for good.
@@ -122,25 +130,31 @@ pub spec fn Backlog.is_at_rest(self) -> Bool {
 }
 
 pub fn Backlog.batch(self, number: Int) -> read Batch {
-  @open.get(number) else panic("only open batches are looked up")
+  @loaded(number) else panic("only loaded batches are looked up")
 }
 
 // Returns none if that batch hasn't been received.
 pub fn Backlog.fingerprint_of(self, number: BatchNumber) -> Digest? {
   claim (result is none) == (number < @settled.first or @lacks(number) or @is_abandoned(number))
 
-  if @open.get(number) is some(batch) { return batch.fingerprint }
+  if @open.get(number) is some(standing) { return standing.fingerprint() }
   @settled.fingerprints.get(number - @settled.first)
 }
 
-pub fn Backlog.add(edit self, number: BatchNumber, take batch: Batch) {
+pub fn Backlog.add(edit self, number: BatchNumber, take standing: Standing) {
   proved require @lacks(number) or @is_abandoned(number)
-  claim @fingerprint_of(number) == (old batch).fingerprint
+  claim @fingerprint_of(number) == (old standing).fingerprint()
   claim every other: Int { other == number or @lacks(other) == (old self).lacks(other) }
-  claim if (old self).is_at_rest() and not (old batch).progress.has(:started) { @is_at_rest() }
-  claim if (old batch).is_new() { @is_no_further_than(old self) }
+  claim if (old self).is_at_rest()
+      and not (old standing is :loaded(batch) and batch.progress.has(:started)) {
+    @is_at_rest()
+  }
 
-  _ = @open.put(number, batch)
+  claim if old standing is :abandoned or (old standing is :loaded(batch) and batch.is_new()) {
+    @is_no_further_than(old self)
+  }
+
+  _ = @open.put(number, standing)
 }
 
 pub type CantAbandon = received(Int) | below_first(Int, first: Int) | nothing_later(Int)
@@ -160,7 +174,7 @@ pub fn Backlog.abandon(edit self, number: BatchNumber) -> Bool {
   claim succeeds
     == ((old self).is_abandoned(number)
       or ((old self).lacks(number) and any entry in (old @open).entries() {
-        entry.key > number and entry.value.fingerprint is not none
+        entry.key > number and entry.value is not :abandoned
       }))
 
   claim if succeeds { @is_abandoned(number) and result == (old self).lacks(number) }
@@ -180,11 +194,11 @@ pub fn Backlog.abandon(edit self, number: BatchNumber) -> Bool {
   if number < @settled.first { fail CantAbandon.below_first(number, @settled.first) }
   if @fingerprint_of(number) is not none { fail CantAbandon.received(number) }
   if @is_abandoned(number) { return false }
-  if not @open.iter().greater_than(number).any((_, later) => later.fingerprint is not none) {
+  if not @open.iter().greater_than(number).any((_, later) => later is not :abandoned) {
     fail CantAbandon.nothing_later(number)
   }
 
-  @add(number, Batch.abandoned())
+  @add(number, :abandoned)
   true
 }
 
@@ -202,8 +216,11 @@ pub fn Backlog.mark(edit self, number: Int, at: Size, progress: Progress) {
         }
   }
 
-  edit batch = @open.get(number) else panic("only open batches are marked")
-  batch.progress[at] = progress
+  if edit @open.get(number) is some(:loaded(batch)) {
+    batch.progress[at] = progress
+  } else {
+    panic("only loaded batches are marked")
+  }
 }
 
 // Settles each batch that's finished and has nothing unsettled before it, and returns how many.
@@ -211,8 +228,8 @@ pub fn Backlog.settle(edit self) -> Int {
   // Neither a missing batch nor an unfinished change is ever forgotten.
   claim every number: Int { @lacks(number) == (old self).lacks(number) }
   claim every number: Int {
-    if (old self).open.get(number) is some(batch) and not batch.progress.all(it => it == :done) {
-      @open.get(number) == batch
+    if (old self).loaded(number) is some(batch) and not batch.progress.all(it => it == :done) {
+      @loaded(number) == batch
     }
   }
 
@@ -223,12 +240,16 @@ pub fn Backlog.settle(edit self) -> Int {
 
 // Returns false if the next batch is missing, abandoned or unfinished.
 fn Backlog.settle_next(edit self) -> Bool {
-  batch = @open.get(@settled.next()) else return false
-  if batch.unfinished() > 0 { return false }
+  standing = @open.get(@settled.next()) else return false
+  fingerprint = match standing {
+    :loaded(batch) if batch.unfinished() > 0 => return false
+    :loaded(batch) => batch.fingerprint
+    :shelved(known) => known
 
-  // An abandoned batch may still turn up, and then has to be checked against all that came after
-  // it.
-  fingerprint = batch.fingerprint else return false
+    // It may still turn up, and then has to be checked against all that came after it.
+    :abandoned => return false
+  }
+
   _ = @open.remove(@settled.next())
   @settled.fingerprints.push(fingerprint)
   true
@@ -240,17 +261,15 @@ pub fn Backlog.shelve(edit self) -> List<Int> {
   // Neither a missing batch nor an unfinished change is ever forgotten.
   claim every number: Int { @lacks(number) == (old self).lacks(number) }
   claim every number: Int {
-    if (old self).open.get(number) is some(batch) and not batch.progress.all(it => it == :done) {
-      @open.get(number) == batch
+    if (old self).loaded(number) is some(batch) and not batch.progress.all(it => it == :done) {
+      @loaded(number) == batch
     }
   }
 
   var shelved = List<Int>()
   for number in @settled.next()..@first_incomplete() {
-    batch = @batch(number)
-    if batch.is_shelved { continue }
-    fingerprint = batch.fingerprint else continue
-    _ = @open.put(number, Batch.shelved(fingerprint))
+    fingerprint = @loaded(number)?.fingerprint else continue
+    _ = @open.put(number, :shelved(fingerprint))
     shelved.push(number)
   }
 
@@ -259,41 +278,40 @@ pub fn Backlog.shelve(edit self) -> List<Int> {
 
 // Gives a shelved batch its changes back.
 pub fn Backlog.recall(edit self, number: Int, take made: List<Change>) {
-  proved require @open.get(number) is some(batch) and batch.is_shelved
+  proved require @is_shelved(number)
   claim @has_only_recalled(old self)
   claim every other: Int {
     other == number or @open.get(other) == (old self).open.get(other)
   }
 
-  claim @open.get(number) is some(batch) and batch.changes == old made and not batch.is_shelved
+  claim @loaded(number) is some(batch) and batch.changes == old made
 
-  edit batch = @open.get(number) else panic("only open batches are recalled")
-  batch.progress = List.filled(made.size, Progress.done)
-  batch.changes = made
-  batch.is_shelved = false
+  some(:shelved(fingerprint)) = @open.get(number) else panic("only shelved batches are recalled")
+  progress = List.filled(made.size, Progress.done)
+  _ = @open.put(number, :loaded(Batch { fingerprint, changes: made, progress }))
 }
 
 // Nothing differs, except that some shelved batches have their changes back, which are all done.
 pub spec fn Backlog.has_only_recalled(self, before: Backlog) -> Bool {
   @settled == before.settled and every number: Int {
     @open.get(number) == before.open.get(number)
-      or (before.open.get(number) is some(shelved)
-        and shelved.is_shelved
-        and @open.get(number) is some(batch)
-        and batch.fingerprint == shelved.fingerprint
+      or (before.open.get(number) is some(:shelved(fingerprint))
+        and @loaded(number) is some(batch)
+        and batch.fingerprint == fingerprint
         and batch.progress.all(it => it == :done))
   }
 }
 
+// No later batch is shelved, so all of their changes are in memory.
 pub spec fn Backlog.has_all_after(self, number: Int) -> Bool {
-  every later: Int {
-    if later > number and @open.get(later) is some(batch) { not batch.is_shelved }
-  }
+  every later: Int { later <= number or not @is_shelved(later) }
 }
 
 // The change belongs to a batch after `number`, and has been started, made or skipped.
 pub spec fn Backlog.has_gone_ahead(self, change: Change, number: Int) -> Bool {
-  any entry in @open.entries() { entry.key > number and entry.value.has_begun(change) }
+  any entry in @open.entries() {
+    entry.key > number and entry.value is :loaded(batch) and batch.has_begun(change)
+  }
 }
 
 pub spec fn Batch.has_begun(self, change: Change) -> Bool {
@@ -303,7 +321,7 @@ pub spec fn Batch.has_begun(self, change: Change) -> Bool {
 // Nothing has gone ahead of this batch where it has work, and no shelved batch could hide that.
 pub spec fn Backlog.is_in_time(self, number: Int, arriving: [Change]) -> Bool {
   @has_all_after(number) and every entry in @open.entries() {
-    entry.key <= number or entry.value.has_kept_clear_of(arriving)
+    if entry.key > number and entry.value is :loaded(batch) { batch.has_kept_clear_of(arriving) }
   }
 }
 

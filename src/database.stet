@@ -94,10 +94,8 @@ pub fn Database.open(path: Path) -> Database {
 
   // A run that was killed may have left state that can be read, but that a power cut would undo.
   var folders: List<Text> = ["state", batches_path]
-  for (number, batch) in received.open.pairs() {
-    if not received.is_abandoned(number) and not batch.is_shelved {
-      folders.push(batch_path(number))
-    }
+  for (number, standing) in received.open.pairs() {
+    if standing is :loaded(_) { folders.push(batch_path(number)) }
   }
 
   top.sync_all(folders)
@@ -146,7 +144,7 @@ fn load_backlog(top: io.Folder) -> (Backlog, Map<Int, Mark>) {
   var received = Backlog(load<Settled>(top, settled_path)), log_ends = Map<Int, Mark>()
   if top.exists(shelved_path) {
     for (number, fingerprint) in load<SavedShelved>(top, shelved_path).fingerprints {
-      if received.lacks(number) { received.add(number, Batch.shelved(fingerprint)) }
+      if received.lacks(number) { received.add(number, :shelved(fingerprint)) }
     }
   }
 
@@ -155,13 +153,13 @@ fn load_backlog(top: io.Folder) -> (Backlog, Map<Int, Mark>) {
     SavedChanges { fingerprint, changes, .. } = load_changes(top, number)
     SavedProgress { progress, log_end } = load<SavedProgress>(top, "{batch_path(number)}/progress")
     if progress.size != changes.size { fail DatabaseError.damaged(top.name_of(batch_path(number))) }
-    received.add(number, Batch { fingerprint, changes, progress })
+    received.add(number, :loaded(Batch { fingerprint, changes, progress }))
     if log_end is some(mark) { log_ends[number] = mark }
   }
 
   if top.exists(abandoned_path) {
     for number in load<SavedAbandoned>(top, abandoned_path).numbers {
-      if received.lacks(number) { received.add(number, Batch.abandoned()) }
+      if received.lacks(number) { received.add(number, :abandoned) }
     }
   }
 
@@ -216,7 +214,7 @@ pub fn Database.store<E>(
   copy_article: fn(Branch, io.File) fails E,
 ) {
   proved require @received.lacks(number) or @received.is_abandoned(number)
-  proved require batch.fingerprint is not none and @received.is_in_time(number, batch.changes)
+  proved require @received.is_in_time(number, batch.changes)
   proved require every change in batch.changes { change.is_well_formed() }
   claim if succeeds { @received.fingerprint_of(number) == (old batch).fingerprint }
   claim if (old batch).is_new() { @received.is_no_further_than(old @received) }
@@ -241,8 +239,7 @@ pub fn Database.store<E>(
     article.close()
   }
 
-  fingerprint = batch.fingerprint else panic("a batch that has arrived has one")
-  saved = SavedChanges { fingerprint, changes: batch.changes, sums }
+  saved = SavedChanges { fingerprint: batch.fingerprint, changes: batch.changes, sums }
   incoming.save("changes", bytes.encode(saved), durable: false)
   incoming.save(
     "progress",
@@ -252,7 +249,7 @@ pub fn Database.store<E>(
   incoming.sync_tree()
   @top.rename(incoming_path, batch_path(number))
   @just_stored.add(number)
-  @received.add(number, batch)
+  @received.add(number, :loaded(batch))
 }
 
 // Stops waiting for a batch, for good.
@@ -341,8 +338,8 @@ pub fn Database.shelve(edit self) {
     }
   }
 
-  fingerprints = @received.open.iter().filter_map((number, batch) => {
-    if batch.is_shelved { (BatchNumber(number), try batch.fingerprint) } else { none }
+  fingerprints = @received.open.iter().filter_map((number, standing) => {
+    if standing is :shelved(fingerprint) { (BatchNumber(number), fingerprint) } else { none }
   })
 
   @top.save(shelved_path, bytes.encode(SavedShelved { fingerprints }))
@@ -357,12 +354,10 @@ pub fn Database.recall_after(edit self, number: Int) {
   for turn, later in numbers {
     invariant @received.has_only_recalled(old @received)
     invariant every other: Int {
-      if other > number and @received.open.get(other) is some(batch) and batch.is_shelved {
-        numbers[turn..].has(other)
-      }
+      if other > number and @received.is_shelved(other) { numbers[turn..].has(other) }
     }
 
-    if later > number and @received.batch(later).is_shelved {
+    if later > number and @received.is_shelved(later) {
       @received.recall(later, load_changes(@top, later).changes)
     }
   }

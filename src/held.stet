@@ -45,8 +45,7 @@ pub fn Copies.check(self, db: Database, articles: Tree, source: Feed, round: Rou
 // Mends all of the batch's copies at once, so that the feed's is only needed once.
 fn Copies.mend(self, db: Database, articles: Tree, source: Feed) {
   batch = db.received.batch(@batch)
-  fingerprint = batch.fingerprint else panic("a batch with changes has one")
-  delivery = source.find_intact(BatchNumber(@batch), fingerprint)
+  delivery = source.find_intact(BatchNumber(@batch), batch.fingerprint)
   for at, change in batch.changes {
     file = change.file() else continue
     if batch.progress[at] is :done or @is_intact(db, articles, at, delivery.sum_of(file)) {

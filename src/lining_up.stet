@@ -79,7 +79,10 @@ pub fn Plan.new(received: Backlog, announced: Index) -> Plan {
     }
 
     draft.add_missing(entry.key)
-    draft.add_pending(entry.value)
+    match entry.value {
+      :loaded(batch) => draft.add_pending(batch)
+      :shelved(_) | :abandoned => draft.pass_over()
+    }
   }
 
   if announced.last() is some(newest) and newest.key >= draft.next {
@@ -98,7 +101,7 @@ type Draft { received: read Backlog, announced: read Index, plan: Plan, next: In
 
 // Adds the next batch, which has been received.
 fn Draft.add_pending(edit self, batch: Batch) {
-  proved require @received.open.get(@next) == batch
+  proved require @received.loaded(@next) == batch
   claim @next == old @next + 1
 
   for at, change in batch.changes {
@@ -120,6 +123,14 @@ fn Draft.add_pending(edit self, batch: Batch) {
     if batch.progress[at] != :pending { continue }
     @plan.add(:change(ChangeId { batch: @next, at }), change.branches())
   }
+
+  @next += 1
+}
+
+// Goes past the next batch, which has no change to make and isn't waited for.
+fn Draft.pass_over(edit self) {
+  proved require @received.is_shelved(@next) or @received.is_abandoned(@next)
+  claim @next == old @next + 1
 
   @next += 1
 }

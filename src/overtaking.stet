@@ -34,7 +34,7 @@ spec fn are_real(overtaken: Map<Int, Overtaken>, received: Backlog, arriving: Ar
   every number: Int {
     if overtaken.get(number) is some(found) {
       found.batch > number
-        and received.open.get(found.batch) is some(batch)
+        and received.loaded(found.batch) is some(batch)
         and batch.has_begun(found.change)
         and clashes(arriving, number, found.change)
     }
@@ -63,7 +63,9 @@ pub fn Screening.new(received: Backlog, take arriving: Arrivals) -> Screening {
 fn find_overtaken(received: Backlog, arriving: Arrivals) -> Map<Int, Overtaken> {
   proved require arriving.is_valid()
   claim are_real(result, received, arriving)
-  claim every entry in received.open.entries() { is_past(result, arriving, entry.key, entry.value) }
+  claim every entry in received.open.entries() {
+    if entry.value is :loaded(batch) { is_past(result, arriving, entry.key, batch) }
+  }
 
   first = arriving.first() else return Map()
   var sweep = Sweep { arriving, batch: first.key, earlier: Watchlist.new(), found: Map() }
@@ -74,11 +76,13 @@ fn find_overtaken(received: Backlog, arriving: Arrivals) -> Map<Int, Overtaken> 
     }
 
     invariant every entry in received.open.entries() {
-      _rest.entries().has(entry) or is_past(sweep.found, arriving, entry.key, entry.value)
+      if not _rest.entries().has(entry) and entry.value is :loaded(batch) {
+        is_past(sweep.found, arriving, entry.key, batch)
+      }
     }
 
     sweep.advance(later.key)
-    sweep.meet_all(later.value)
+    if later.value is :loaded(batch) { sweep.meet_all(batch) }
   }
 
   take sweep.found

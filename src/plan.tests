@@ -6,7 +6,7 @@ import ./model
 fn plan_for(index_text: Str, batches: [(Int, Str)]) -> Plan {
   var received = Backlog(Settled { first: 1 })
   for (number, text) in batches {
-    received.add(number, Batch.new([0; 32], changes.parse(text)))
+    received.add(number, :loaded(Batch.new([0; 32], changes.parse(text))))
   }
 
   Plan(received, index.parse(index_text))

@@ -38,7 +38,10 @@ pub fn print(received: Backlog, planned: Plan) {
   }
 
   var ready = planned.rounds().sum(round => round.positions.size)
-  for (_, batch) in received.open.pairs() { ready += batch.started().size }
+  for (_, standing) in received.open.pairs() {
+    if standing is :loaded(batch) { ready += batch.started().size }
+  }
+
   if ready > 0 {
     Console.print("{ready.with_noun("change", "changes")} ready for the next apply")
   }
