@@ -27,7 +27,7 @@ pub fn finish_interrupted(edit db: Database, source: Feed) {
 
     round = Round { batch: number, positions: started }
     Copies.open(db, number).check(db, articles, source, round)
-    if not db.had_log(number) { record_remainder(edit db, articles, round) }
+    if db.begun_without_log.has(number) { record_remainder(edit db, articles, round) }
     finish(edit db, articles, round)
     db.save_progress(number)
     Console.print(

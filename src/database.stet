@@ -32,7 +32,8 @@ const incoming_path = "state/incoming"
 data SavedChanges { fingerprint: Digest, changes: List<Change>, sums: List<Digest?>? = none }
 
 // `log_end` is past the entries of every change that has begun. The two are saved in one file, so a
-// crash keeps a change's turn and its entries together, or forgets both.
+// crash keeps a change's turn and its entries together, or forgets both. It's none until the
+// batch's first turn, and versions from before the log saved none.
 data SavedProgress { progress: List<Progress>, log_end: Mark? = none }
 
 // It may list a batch that has turned up since, which then counts as received.
@@ -80,9 +81,9 @@ pub type Database {
   lock: io.Lock,
   pub readonly received: Backlog,
   log: logbook.Writer,
-  log_ends: Map<Int, Mark>,  // what was saved with each batch's progress, when this run began
-  just_stored: Set<Int> = Set(),
-  warned_of: Set<Int> = Set(),
+  pub readonly begun_without_log: Set<Int>,  // batches that a version with no log left half made
+  just_stored: Set<Int> = Set(),             // the batches that this run has received
+  warned_of: Set<Int> = Set(),               // the batches whose leftovers this run has warned of
 }
 
 // Waits until no other run is using the database.
@@ -90,7 +91,7 @@ pub fn Database.open(path: Path) -> Database {
   check_made(path)
   top = io.Folder.open_to_edit(path)
   lock = top.lock()
-  (received, log_ends) = load_backlog(top)
+  Found { received, log_ends, begun_without_log } = load_state(top)
 
   // A run that was killed may have left state that can be read, but that a power cut would undo.
   var folders: List<Text> = ["state", batches_path]
@@ -100,8 +101,8 @@ pub fn Database.open(path: Path) -> Database {
 
   top.sync_all(folders)
 
-  log = logbook.Writer(top.subfolder("state"), log_ends.values())
-  var database = Database { top, lock, received, log, log_ends }
+  log = logbook.Writer(top.subfolder("state"), log_ends)
+  var database = Database { top, lock, received, log, begun_without_log }
   database.remove_leftovers()
   database
 }
@@ -111,7 +112,7 @@ pub fn read_backlog(path: Path) -> Backlog {
   check_made(path)
   top = io.Folder.open_to_read(path)
   _lock = top.lock(shared: true)
-  load_backlog(top).0
+  load_state(top).received
 }
 
 // Opens the folder that the log is in, without waiting for any run.
@@ -139,9 +140,12 @@ fn stored_batches(top: io.Folder) -> List<BatchNumber> {
   top.list_names(batches_path).filter_map(name => index.parse_number(name))
 }
 
-// Also returns the mark that was saved with each batch's progress.
-fn load_backlog(top: io.Folder) -> (Backlog, Map<Int, Mark>) {
-  var received = Backlog(load<Settled>(top, settled_path)), log_ends = Map<Int, Mark>()
+// What earlier runs left. `log_ends` has the marks that were saved with the batches' progress.
+data Found { received: Backlog, log_ends: List<Mark>, begun_without_log: Set<Int> }
+
+fn load_state(top: io.Folder) -> Found {
+  var received = Backlog(load<Settled>(top, settled_path))
+  var log_ends = List<Mark>(), begun_without_log = Set<Int>()
   if top.exists(shelved_path) {
     for (number, fingerprint) in load<SavedShelved>(top, shelved_path).fingerprints {
       if received.lacks(number) { received.add(number, :shelved(fingerprint)) }
@@ -153,8 +157,13 @@ fn load_backlog(top: io.Folder) -> (Backlog, Map<Int, Mark>) {
     SavedChanges { fingerprint, changes, .. } = load_changes(top, number)
     SavedProgress { progress, log_end } = load<SavedProgress>(top, "{batch_path(number)}/progress")
     if progress.size != changes.size { fail DatabaseError.damaged(top.name_of(batch_path(number))) }
+    if log_end is some(mark) {
+      log_ends.push(mark)
+    } else if progress.has(:started) {
+      begun_without_log.add(number)
+    }
+
     received.add(number, :loaded(Batch { fingerprint, changes, progress }))
-    if log_end is some(mark) { log_ends[number] = mark }
   }
 
   if top.exists(abandoned_path) {
@@ -163,7 +172,7 @@ fn load_backlog(top: io.Folder) -> (Backlog, Map<Int, Mark>) {
     }
   }
 
-  (received, log_ends)
+  Found { received, log_ends, begun_without_log }
 }
 
 fn load_changes(top: io.Folder, number: Int) -> SavedChanges {
@@ -271,9 +280,6 @@ pub fn Database.mark(edit self, number: Int, at: Size, progress: Progress) {
   @received.mark(number, at, progress)
 }
 
-// Returns false if the changes that this run found started were begun by a version with no log.
-pub fn Database.had_log(self, number: Int) -> Bool { @log_ends.has(number) }
-
 // Like a change's progress, an entry lasts only once `save_progress` has been called.
 pub fn Database.record(edit self, number: Int, take event: Event) { @log.add(number, event) }
 
@@ -300,9 +306,15 @@ pub fn Database.publish_log(edit self) {
 // Opens the folder that has a slot for each of a batch's changes.
 pub fn Database.open_slots(self, number: Int) -> io.Folder { @top.subfolder(batch_path(number)) }
 
-// Returns the checksums of a batch's articles, unless this run checked those as it copied them in.
-pub fn Database.sums_to_check(self, number: Int) -> List<Digest?>? {
-  if @just_stored.has(number) { none } else { load_changes(@top, number).sums }
+// What a run can check a batch's copies of its articles against.
+pub type ArticleSums =
+  | saved(List<Digest?>)  // one for each change that has an article, by its position
+  | just_checked          // This run checked the articles as it copied them in.
+  | never_saved           // An earlier version received the batch.
+
+pub fn Database.article_sums(self, number: Int) -> ArticleSums {
+  if @just_stored.has(number) { return :just_checked }
+  :saved(load_changes(@top, number).sums else return :never_saved)
 }
 
 pub fn Database.has_started(self, number: Int, at: Size) -> Bool {

@@ -4,7 +4,7 @@ import io
 import sha256 { Sha256 }
 import ./backlog { Digest }
 import ./branches
-import ./database { Database }
+import ./database { ArticleSums, Database }
 import ./feed { Feed, Unusable }
 import ./index { BatchNumber }
 import ./plan { Round }
@@ -17,18 +17,17 @@ Damaged is Shown {
   fn text(self) -> Text { "{@name}: damaged, so deliver batch {@batch} again" }
 }
 
-// One batch's copies. Without `sums`, all that's checked is that they're there.
-pub type Copies { batch: Int, slots: io.Folder, sums: List<Digest?>? }
+// One batch's copies.
+pub type Copies { batch: Int, slots: io.Folder, sums: ArticleSums }
 
 pub fn Copies.open(db: Database, batch: Int) -> Copies {
-  Copies { batch, slots: db.open_slots(batch), sums: db.sums_to_check(batch) }
+  Copies { batch, slots: db.open_slots(batch), sums: db.article_sums(batch) }
 }
 
 // Makes sure that each article that the round puts in the tree is the one that was sent.
 pub fn Copies.check(self, db: Database, articles: Tree, source: Feed, round: Round) {
   for at in round.positions {
-    sum = if @sums is some(sums) { sums[at] } else { none }
-    if @is_intact(db, articles, at, sum) { continue }
+    if @is_intact(db, articles, at, @sum_at(at)) { continue }
 
     // A change that's going to be skipped needs no article.
     job = db.job(@batch, at)
@@ -39,6 +38,14 @@ pub fn Copies.check(self, db: Database, articles: Tree, source: Feed, round: Rou
     }
 
     return
+  }
+}
+
+// Returns none if all that's to be checked is that the copy is there.
+fn Copies.sum_at(self, at: Size) -> Digest? {
+  match @sums {
+    :saved(sums) => sums[at]
+    :just_checked | :never_saved => none
   }
 }
 
