@@ -101,7 +101,7 @@ pub fn Feed.find_intact(self, number: BatchNumber, known: Digest) -> Delivery {
     {
       delivery = @open_batch(name)
       if not delivery.has_fingerprint(known) { continue }
-      for file in needed_files(delivery.parse_changes()) {
+      for file in needed_files(delivery.read_changes()) {
         delivery.read_file(file, _ => {})
       }
 
@@ -148,7 +148,7 @@ fn needed_files(listed: [Change]) -> List<Branch> {
 // Trying every listed file first saves reading the changes, if there are no other files. It also
 // matches the fingerprints that earlier versions saved, which covered them all.
 pub fn Delivery.has_fingerprint(self, known: Digest) -> Bool {
-  @hash_sums(@sums.keys()) == known or @fingerprint(@parse_changes()) == known
+  @hash_sums(@sums.keys()) == known or @fingerprint(@read_changes()) == known
 }
 
 fn Delivery.hash_sums(self, files: [Branch]) -> Digest {
@@ -165,17 +165,15 @@ pub fn Delivery.sum_of(self, file: Branch) -> Digest {
   @sums.get(file) else fail Unusable.unlisted(file)
 }
 
-// Returns the batch's changes, once every file that they need has at least begun to arrive.
-pub fn Delivery.read_changes(self) -> List<Change> {
-  listed = @parse_changes()
+// Fails unless each file that the changes name is listed, and has at least begun to arrive.
+pub fn Delivery.check_files_are_there(self, listed: [Change]) {
   for change in listed {
     if change.file() is some(file) { _ = @open_file(file) }
   }
-
-  listed
 }
 
-pub fn Delivery.parse_changes(self) -> List<Change> {
+// Reads the list of changes, and none of the files that it names.
+pub fn Delivery.read_changes(self) -> List<Change> {
   var contents = List<u8>()
   @read_file([changes_name], piece => contents.extend(piece))
   changes.parse(system.decode_file_name(contents)) catch line {

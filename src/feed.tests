@@ -19,7 +19,9 @@ fn read_batch() -> Text {
   var contents = List<u8>()
   {
     delivery = feed.open_batch("1")
-    for change in delivery.read_changes() {
+    listed = delivery.read_changes()
+    delivery.check_files_are_there(listed)
+    for change in listed {
       if change.file() is some(file) { delivery.read_file(file, piece => contents.extend(piece)) }
     }
   } catch problem {
@@ -62,7 +64,7 @@ test "a link in a batch isn't followed" {
 
 fn fingerprint_now() -> Digest {
   delivery = Feed.open("feed").open_batch("1")
-  delivery.fingerprint(delivery.parse_changes())
+  delivery.fingerprint(delivery.read_changes())
 }
 
 test "a fingerprint depends on the files, and not on how their checksums are listed" {

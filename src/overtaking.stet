@@ -41,7 +41,7 @@ spec fn are_real(overtaken: Map<Int, Overtaken>, received: Backlog, arriving: Ar
   }
 }
 
-// Goes through the later changes just once, however many batches are arriving.
+// Finds which of the arriving batches have been overtaken, and by what.
 pub fn Screening.new(received: Backlog, take arriving: Arrivals) -> Screening {
   proved require arriving.is_valid()
   proved require every number: Int {
@@ -56,11 +56,12 @@ pub fn Screening.new(received: Backlog, take arriving: Arrivals) -> Screening {
     }
   }
 
-  overtaken = find_overtaken(received, arriving)
+  overtaken = sweep_later_changes(received, arriving)
   Screening { arriving, overtaken }
 }
 
-fn find_overtaken(received: Backlog, arriving: Arrivals) -> Map<Int, Overtaken> {
+// Goes through the later changes just once, however many batches are arriving.
+fn sweep_later_changes(received: Backlog, arriving: Arrivals) -> Map<Int, Overtaken> {
   proved require arriving.is_valid()
   claim are_real(result, received, arriving)
   claim every entry in received.open.entries() {

@@ -1,4 +1,5 @@
-// Takes new batches from the feed into the database.
+// Takes new batches from the feed into the database. The late ones are first screened together
+// against the changes that have gone ahead, and then each batch is taken or refused in its turn.
 import io
 import system
 import ./backlog { Batch }
@@ -9,14 +10,17 @@ import ./index { BatchNumber }
 import ./overtaking { Arrivals, Overtaken, Screening }
 
 // Why a whole batch is turned away.
-pub type Refusal = differs | overtaken(Overtaken) | too_late(Overtaken)
+pub type Refusal =
+  | differs
+  | overtaken_while_missing(Overtaken)
+  | overtaken_while_abandoned(Overtaken)
 
 Refusal is Shown {
   fn text(self) -> Text {
     match self {
       :differs => "another batch was already received under this number"
-      :overtaken(later) => "the index didn't announce its work where batch {later.batch} has gone ahead: {later.change}"
-      :too_late(later) =>
+      :overtaken_while_missing(later) => "the index didn't announce its work where batch {later.batch} has gone ahead: {later.change}"
+      :overtaken_while_abandoned(later) =>
         "it was abandoned, and has work where batch {later.batch} has gone ahead: {later.change}"
     }
   }
@@ -49,6 +53,10 @@ pub fn receive_all(edit db: Database, source: Feed) -> Bool {
   took_all
 }
 
+fn complain(number: Int, reason: Str) {
+  Log.line("backfill: batch {number} wasn't taken: {system.unquoted_line(reason)}")
+}
+
 // Returns the changes of the new batches that come before one that the database has. One that can't
 // be read is left out, and is reported when its turn comes.
 fn read_late(db: Database, source: Feed, in_feed: [(BatchNumber, Text)]) -> Arrivals {
@@ -59,13 +67,14 @@ fn read_late(db: Database, source: Feed, in_feed: [(BatchNumber, Text)]) -> Arri
   for (number, name) in in_feed {
     if number >= newest.key { break }
     if not db.received.lacks(number) and not db.received.is_abandoned(number) { continue }
-    listed = source.open_batch(name).parse_changes() catch Unusable(_) { continue }
+    listed = source.open_batch(name).read_changes() catch Unusable(_) { continue }
     _ = late.put(number, listed)
   }
 
   late
 }
 
+// Loads the later changes that are shelved, and checks the arrivals against all the later ones.
 fn screen(edit db: Database, take arriving: Arrivals) -> Screening {
   proved require arriving.is_valid()
   claim db.received.has_only_recalled((old db).received)
@@ -77,8 +86,8 @@ fn screen(edit db: Database, take arriving: Arrivals) -> Screening {
   Screening(db.received, arriving)
 }
 
-// Returns the first later change that has gone ahead where the batch has work.
-fn find_overtaken(
+// Returns the first later change that has gone ahead where this one batch has work.
+fn change_in_the_way(
   edit db: Database,
   late: Screening,
   number: Int,
@@ -98,10 +107,6 @@ fn find_overtaken(
   var alone = Arrivals.new()
   _ = alone.put(number, listed)
   screen(edit db, alone).overtaken.get(number)
-}
-
-fn complain(number: Int, reason: Str) {
-  Log.line("backfill: batch {number} wasn't taken: {system.unquoted_line(reason)}")
 }
 
 fn receive(edit db: Database, source: Feed, late: Screening, number: BatchNumber, name: Str) {
@@ -131,9 +136,10 @@ fn receive(edit db: Database, source: Feed, late: Screening, number: BatchNumber
   }
 
   listed = delivery.read_changes()
-  if find_overtaken(edit db, late, number, listed) is some(later) {
-    if db.received.is_abandoned(number) { fail Refusal.too_late(later) }
-    fail Refusal.overtaken(later)
+  delivery.check_files_are_there(listed)
+  if change_in_the_way(edit db, late, number, listed) is some(later) {
+    if db.received.is_abandoned(number) { fail Refusal.overtaken_while_abandoned(later) }
+    fail Refusal.overtaken_while_missing(later)
   }
 
   sums = listed.map(change => change.file().map(file => delivery.sum_of(file)))
