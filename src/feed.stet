@@ -1,23 +1,22 @@
 // The folder that the publisher fills: an index, and a numbered folder for each batch. It's only
 // read, and may be read while it's being written.
-import codec
 import io
 import sha256 { Sha256 }
 import system
 import ./backlog { Digest }
 import ./branches { Branch }
 import ./changes { BadLine, Change }
+import ./checksums { BadSumLine }
 import ./index { BatchNumber, Index }
 
 const index_name = "index"
 const changes_name = "changes"
-const sums_name = "SHA256SUMS"
 
 // Why a batch or the index can't be used as it stands.
 pub type Unusable =
   | unreadable(io.Error)
   | bad_line(file: Text, BadLine)
-  | bad_sum_line(Int)
+  | bad_sum_line(BadSumLine)
   | unlisted(Branch)
   | mismatch(Branch)
   | no_intact_copy
@@ -27,8 +26,8 @@ Unusable is Shown {
     match self {
       :unreadable(e) => e.unquoted()
       :bad_line(file, line) => "{file}, {line}"
-      :bad_sum_line(number) => "{sums_name}, line {number}: expected a checksum and a file's name"
-      :unlisted(file) => "{branches.quoted(file)} isn't in {sums_name}"
+      :bad_sum_line(line) => "{checksums.file_name}, {line}"
+      :unlisted(file) => "{branches.quoted(file)} isn't in {checksums.file_name}"
       :mismatch(file) => "{branches.quoted(file)} doesn't match its checksum"
       :no_intact_copy => "the feed has no intact copy"
     }
@@ -61,37 +60,14 @@ pub fn Feed.list_batches(self) -> List<(BatchNumber, Text)> {
   @folder.list_names().filter_map(name => (try index.parse_number(name), name)).sorted()
 }
 
-// A batch's folder, and the checksums of its files. Those tell a whole batch from one that's
-// damaged or still arriving, in whatever order its files were copied.
-pub type Delivery { folder: io.Folder, sums: Map<Branch, Digest> }
-
 pub fn Feed.open_batch(self, name: Str) -> Delivery {
   folder = @folder.subfolder(name) catch e { fail Unusable.unreadable(e) }
-  contents = folder.read(sums_name) catch e { fail Unusable.unreadable(e) }
-
-  Delivery { folder, sums: parse_sums(system.decode_file_name(contents)) }
-}
-
-// Leaves out the files that no change could name.
-fn parse_sums(text: Str) -> Map<Branch, Digest> {
-  // A carriage return is either part of a Windows line end, or the end of another file's name.
-  var sums = Map<Branch, Digest>(), before_return = Map<Branch, Digest>()
-  var lines = text.split('\n').list()
-  if lines.last() == "" { _ = lines.pop() }
-  for at, line in lines {
-    (name, sum) = parse_sum(line) else fail Unusable.bad_sum_line(at + 1)
-    file = branches.parse(name.trim_prefix("./").trim_suffix("\r")) else continue
-
-    // `sha256sum *` lists its own output, if that's already there.
-    if file == [sums_name] { continue }
-    if name.ends_with("\r") { before_return[file] = sum } else { sums[file] = sum }
+  contents = folder.read(checksums.file_name) catch e { fail Unusable.unreadable(e) }
+  sums = checksums.parse(system.decode_file_name(contents)) catch line {
+    fail Unusable.bad_sum_line(line)
   }
 
-  for file, sum in before_return {
-    if not sums.has(file) { sums[file] = sum }
-  }
-
-  sums
+  Delivery { folder, sums }
 }
 
 // Finds a batch that was received before, with all that it needs still as it was then.
@@ -114,22 +90,9 @@ pub fn Feed.find_intact(self, number: BatchNumber, known: Digest) -> Delivery {
   fail Unusable.no_intact_copy
 }
 
-// Reads a line as sha256sum writes it. One that begins with a backslash has escapes in its name.
-fn parse_sum(line: Str) -> (Text, Digest)? {
-  (hex, some(rest)) = line.trim_prefix("\\").cut(' ') else return none
-  written = try (rest.strip_prefix(" ") else rest.strip_prefix("*"))
-  name: Text = if line.starts_with("\\") { unescape(written) } else { written }
-  sum = try codec.from_hex(hex)
-  if sum.size != 32 or name.is_empty() { return none }
-
-  var digest: Digest = [0; 32]
-  digest[..].copy_from(sum)
-  (name, digest)
-}
-
-fn unescape(name: Str) -> Text {
-  name.split_text(`\\`).map(piece => piece.replace(`\n`, "\n").replace(`\r`, "\r")).join(`\`)
-}
+// A batch's folder, and the checksums of its files. Those tell a whole batch from one that's
+// damaged or still arriving, in whatever order its files were copied.
+pub type Delivery { folder: io.Folder, sums: Map<Branch, Digest> }
 
 // Two deliveries have the same fingerprint if their changes, and the files that those name, are the
 // same. Other files don't count, since a batch can be taken before they're listed.

@@ -56,6 +56,11 @@ test "checksums that are cut short anywhere don't pass for a whole batch" {
   expect read_batch().contains("SHA256SUMS")
 }
 
+test "a line that isn't a checksum is reported with its number" {
+  io.append_lines("feed/1/SHA256SUMS", "oops\n")
+  expect read_batch() == "SHA256SUMS, line 3: expected a checksum and a file's name"
+}
+
 test "a link in a batch isn't followed" {
   io.rename("feed/1/first", "secret")
   file_details.make_symlink("../../secret", "feed/1/first")
@@ -88,10 +93,6 @@ test "a batch is known by the fingerprint that an earlier version saved, which c
     "readme\n",
   ]))
   expect Feed.open("feed").open_batch("1").has_fingerprint(saved)
-}
-
-test "a name with a backslash is read as sha256sum escapes it" {
-  expect parse_sum(`\` + sum_line(`a\\b`, "").trim_end())?.0 == `a\b`
 }
 
 test "a missing index announces nothing, and a bad one can't be used" {
