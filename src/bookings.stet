@@ -1,4 +1,5 @@
-// Finds the earliest round for a change, given the rounds of the changes before it.
+// Finds the earliest round for a change, given the rounds of the changes before it. region.stet
+// explains `at` and `below`, and how this differs from a Region and a Watchlist.
 import ./branches { Branch, is_within, overlap }
 
 // `at` has the first round in which each branch is free again, and `below` has the first in which
@@ -15,16 +16,16 @@ pub spec fn Bookings.has(self, branch: Branch, round: Int) -> Bool {
   @at.get(branch) is some(free) and round < free
 }
 
-pub fn Bookings.book_all(edit self, branches: [Branch], round: Size) {
+pub fn Bookings.add_all(edit self, branches: [Branch], round: Size) {
   claim every branch in branches { @has(branch, round) }
   claim every other: Branch, earlier: Int {
     if (old self).has(other, earlier) { @has(other, earlier) }
   }
 
-  for branch in branches { @book(branch, round) }
+  for branch in branches { @add(branch, round) }
 }
 
-fn Bookings.book(edit self, branch: Branch, round: Size) {
+fn Bookings.add(edit self, branch: Branch, round: Size) {
   claim @has(branch, round)
   claim every other: Branch, earlier: Int {
     if (old self).has(other, earlier) { @has(other, earlier) }

@@ -79,39 +79,6 @@ pub spec fn is_within(inner: [Text], outer: [Text]) -> Bool {
 // Two branches share a place only if one of them contains the other.
 pub spec fn overlap(a: [Text], b: [Text]) -> Bool { is_within(a, b) or is_within(b, a) }
 
-// A set of branches that can say whether another overlaps any of them, with one lookup for each of
-// its names. `parents` has every folder that's above a member.
-pub type Region { pub readonly members: Set<Branch>, parents: Set<Branch> }
-  claim every member in @members {
-    every depth in 0..member.size { @parents.has(member[..depth]) }
-  }
-  claim every parent in @parents {
-    any member in @members { is_within(member, parent) }
-  }
-
-pub fn Region.new() -> Region {
-  claim every branch: Branch { not result.members.has(branch) }
-
-  Region { members: Set(), parents: Set() }
-}
-
-pub fn Region.add(edit self, branch: Branch) {
-  claim every other: Branch {
-    @members.has(other) == (other == branch or (old @members).has(other))
-  }
-
-  @members.add(branch)
-  add_parents(edit @parents, branch)
-}
-
-pub fn Region.add_all(edit self, added: [Branch]) {
-  claim every other: Branch {
-    @members.has(other) == (added.has(other) or (old @members).has(other))
-  }
-
-  for branch in added { @add(branch) }
-}
-
 // Adds every folder above the branch, including the top of the tree.
 pub fn add_parents(edit folders: Set<Branch>, branch: Branch) {
   claim every depth in 0..branch.size { folders.has(branch[..depth]) }
@@ -119,24 +86,4 @@ pub fn add_parents(edit folders: Set<Branch>, branch: Branch) {
   claim every folder in folders { (old folders).has(folder) or is_within(branch, folder) }
 
   for depth in 0..branch.size { folders.add(branch[..depth]) }
-}
-
-pub fn Region.overlaps(self, branch: Branch) -> Bool {
-  claim result == any member in @members { overlap(member, branch) }
-
-  for depth in 0..branch.size {
-    invariant every member in @members { member.size >= depth or not is_within(branch, member) }
-
-    if @members.has(branch[..depth]) { return true }
-  }
-
-  @members.has(branch) or @parents.has(branch)
-}
-
-pub fn Region.overlaps_any(self, others: [Branch]) -> Bool {
-  claim result == any member in @members {
-    any other in others { overlap(member, other) }
-  }
-
-  others.any(other => @overlaps(other))
 }

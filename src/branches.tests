@@ -57,17 +57,3 @@ test "so is a baseline's name, which may have control characters" (raw: List<u8>
   expect not shown.chars.any(char => char.is_unsafe_to_print())
   expect unquoted(shown) == bytes
 }
-
-// One name begins with the other, which doesn't make them overlap.
-type Name = a | ab
-
-test "a region overlaps the branches above, at and below its members" (
-  members: List<List<Name>>,
-  probe: List<Name>,
-) {
-  var region = Region.new()
-  for member in members { region.add(member.map(name => "{name.name}")) }
-
-  expected = members.any(member => member.starts_with(probe) or probe.starts_with(member))
-  expect region.overlaps(probe.map(name => "{name.name}")) == expected
-}

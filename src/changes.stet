@@ -26,6 +26,12 @@ pub fn Change.branches(self) -> List<Branch> {
   if @action is :move(to) { [@path, to] } else { [@path] }
 }
 
+// Passes on the same branches without copying them, for a loop over millions of changes.
+pub fn Change.each_branch(self, handle: fn(Branch)) {
+  handle(@path)
+  if @action is :move(to) { handle(to) }
+}
+
 pub spec fn avoids(change: Change, branch: [Text]) -> Bool {
   not overlap(change.path, branch) and not overlap(change.target(), branch)
 }

@@ -161,8 +161,7 @@ fn Sweep.meet_all(edit self, batch: Batch) {
     }
 
     if batch.progress[at] == :pending { continue }
-    @meet(change, change.path)
-    if change.action is :move(to) { @meet(change, to) }
+    change.each_branch(branch => @meet(change, branch))
   }
 }
 
@@ -190,7 +189,7 @@ fn Sweep.meet(edit self, change: Change, branch: Branch) {
       }
   }
 
-  numbers = @earlier.take_at(branch)
+  numbers = @earlier.take_overlapping(branch)
   for turn, number in numbers {
     invariant every other: Int {
       @found.get(other)

@@ -132,7 +132,7 @@ pub fn Plan.rounds(self) -> List<Round> {
     turn = max(batch_start, booked.first_free_for_all(@steps[at].branches))
     if turn == rounds.size { rounds.push(Round { batch: id.batch, positions: [] }) }
     rounds[turn].positions.push(id.at)
-    booked.book_all(@steps[at].branches, turn)
+    booked.add_all(@steps[at].branches, turn)
   }
 
   rounds

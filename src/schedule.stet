@@ -1,5 +1,6 @@
 // Decides which work has to wait for a missing batch.
-import ./branches { Branch, Region, overlap }
+import ./branches { Branch, overlap }
+import ./region { Region }
 
 // A piece of unfinished work, and the branches that it may touch. It's either one change that has
 // been received, or whatever a missing batch turns out to hold.
@@ -35,7 +36,7 @@ pub fn waiting(steps: [Step]) -> List<Bool> {
     invariant waits.size == at
     invariant every done in 0..at { waits[done] == must_wait(steps, waits, done) }
     invariant every branch: Branch {
-      unsettled.members.has(branch)
+      unsettled.at.has(branch)
         == any done in 0..at { waits[done] and steps[done].branches.has(branch) }
     }
 
@@ -103,7 +104,7 @@ pub fn blocked_by(steps: [Step], gap: Size, suspects: [Size]) -> List<Size> {
     }
 
     invariant every branch: Branch {
-      unsettled.members.has(branch)
+      unsettled.at.has(branch)
         == (steps[gap].branches.has(branch)
           or any other in blocked { steps[other].branches.has(branch) })
     }

@@ -1,5 +1,5 @@
 // Finds which of many batches have work that overlaps a branch, with one lookup for each of its
-// names.
+// names. region.stet explains `at` and `below`, and how this differs from a Region and Bookings.
 import ./branches { Branch, is_within, overlap }
 import ./changes { Change, avoids }
 
@@ -34,10 +34,7 @@ pub fn Watchlist.add_all(edit self, number: Int, listed: [Change]) {
       == ((old self).has(other, probe) or (other == number and touches(listed, probe)))
   }
 
-  for change in listed {
-    @add(number, change.path)
-    if change.action is :move(to) { @add(number, to) }
-  }
+  for change in listed { change.each_branch(branch => @add(number, branch)) }
 }
 
 fn Watchlist.add(edit self, number: Int, branch: Branch) {
@@ -71,7 +68,7 @@ fn put(edit lists: Lists, branch: [Text], number: Int) {
 
 // Returns the batches that have work where the branch overlaps. They may not be found again, so a
 // batch that overlaps many branches costs no more than one that overlaps one.
-pub fn Watchlist.take_at(edit self, branch: Branch) -> List<Int> {
+pub fn Watchlist.take_overlapping(edit self, branch: Branch) -> List<Int> {
   claim every number: Int { result.has(number) == (old self).has(number, branch) }
   claim every number: Int, probe: Branch {
     result.has(number) or @has(number, probe) == (old self).has(number, probe)
