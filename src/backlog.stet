@@ -59,7 +59,7 @@ pub Settled is Bytes { is_saved = true }
 
 pub fn Settled.next(self) -> Int { @first + @fingerprints.size }
 
-// `open` has the other batches that have been received or abandoned, by number.
+// `open` has the batches that have been received or abandoned and aren't settled, by number.
 pub type Backlog { pub readonly settled: Settled, pub readonly open: SortedMap<Int, Standing> }
   claim @open.is_valid()
   claim every entry in @open.entries() {
@@ -105,15 +105,20 @@ pub fn Backlog.abandoned(self) -> List<BatchNumber> {
 // Returns the number of the first batch that's missing or unfinished.
 pub fn Backlog.first_incomplete(self) -> Int {
   claim result >= @settled.next() and not @is_complete(result)
-  claim every number in @settled.next()..result { @is_complete(number) }
+  claim every number in @settled.first..result { @is_complete(number) }
 
   var number = @settled.next()
   while @is_complete(number) { number += 1 }
   number
 }
 
+// The batch was abandoned, or it was received and each of its changes has been made or skipped.
 fn Backlog.is_complete(self, number: Int) -> Bool {
-  @open.has(number) and (@loaded(number)?.unfinished() else 0) == 0
+  match @open.get(number) {
+    some(:loaded(batch)) => batch.unfinished() == 0
+    some(:shelved(_) | :abandoned) => true
+    none => @settled.first <= number < @settled.next()
+  }
 }
 
 pub spec fn Backlog.change_at(self, number: Int, at: Int) -> Change? {
@@ -129,6 +134,7 @@ pub spec fn Backlog.is_at_rest(self) -> Bool {
   every number: Int, at: Size { @progress_at(number, at) != :started }
 }
 
+// For a batch that's known to be loaded, as one with a change to make is.
 pub fn Backlog.batch(self, number: Int) -> read Batch {
   @loaded(number) else panic("only loaded batches are looked up")
 }

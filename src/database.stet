@@ -1,10 +1,10 @@
 // A database's folder, which holds:
 //
 //     tree/                     the articles
-//     state/settled             the fingerprints of the batches that are over
+//     state/settled             the fingerprints of the batches that are settled
 //     state/abandoned           the numbers of the batches that were abandoned, if any were
 //     state/shelved             the fingerprints of finished batches that follow an abandoned one
-//     state/batches/N/changes   each other batch that has been received, and its checksums
+//     state/batches/N/changes   the changes and checksums of a received batch, until it's settled
 //     state/batches/N/progress  how far each of its changes has got
 //     state/batches/N/0, 1, …   what the change at that position puts in the tree, or takes out
 //     state/incoming/           a batch that's still being copied in
@@ -121,7 +121,7 @@ pub fn open_state_to_read(path: Path) -> io.Folder {
   io.Folder.open_to_read(path).subfolder("state")
 }
 
-// Waits until no other run is changing the database.
+// Waits its turn, as `Database.open` does.
 pub fn trim_log(path: Path, through: EntryNumber) {
   check_made(path)
   top = io.Folder.open_to_edit(path)
@@ -327,7 +327,7 @@ pub fn Database.job(self, number: Int, at: Size) -> Job {
 
 fn slot_name(at: Size) -> Text { "{at}" }
 
-// Drops all but the fingerprints of the batches that are over.
+// Drops all but the fingerprints of the finished batches that nothing can come before any more.
 pub fn Database.settle(edit self) {
   // A batch's folder is all that shows that it was received, until its fingerprint is saved.
   claim before Database.remove_leftovers(_) { io.Folder.save returned _ }

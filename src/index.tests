@@ -32,7 +32,8 @@ fn Line.text(self) -> Text {
 }
 
 // An index that's cut where a line ends, or before any batch's second line has shown its number,
-// looks just like one that has nothing more for those batches. NOTES.md asks the owner about that.
+// looks just like one that has nothing more for those batches. So README.md tells a publisher to
+// write such an index under another name, and then rename it.
 test "an index that shows that it's cut short never announces less for a batch than it will" (
   lines: List<Line>,
 ) {

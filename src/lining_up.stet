@@ -41,7 +41,7 @@ spec fn Plan.has_gap_at(self, number: Int) -> Bool {
 }
 
 // Each step is real, and none is left out. A batch is known to be missing if it has been announced,
-// or if a later one has been announced or received.
+// or if a later one has been announced, received or abandoned.
 pub spec fn Plan.lines_up(self, received: Backlog, announced: Index) -> Bool {
   (every at in 0..@origins.size { stands_for(@steps[at], @origins[at], received, announced) })
     and (every id: ChangeId { pending(received, id) is none or @origins.has(:change(id)) })
@@ -99,7 +99,7 @@ type Draft { received: read Backlog, announced: read Index, plan: Plan, next: In
     identical(@received, old @received) and identical(@announced, old @announced)
   }
 
-// Adds the next batch, which has been received.
+// Adds the next batch, whose changes are loaded.
 fn Draft.add_pending(edit self, batch: Batch) {
   proved require @received.loaded(@next) == batch
   claim @next == old @next + 1

@@ -6,7 +6,8 @@
 // backfill log DATABASE [--after N] [--path PATH]
 // backfill trim DATABASE N
 //
-// Exits with 1 if something in the feed couldn't be used, and with 2 if it couldn't go on.
+// Exits with 1 if something in the feed couldn't be used, and with 2 if it couldn't go on. If what
+// `Console.print` printed can't be written, the runtime makes that 101.
 import cli
 import io
 import system

@@ -1,4 +1,4 @@
-// The report on what's missing, and what's waiting for it.
+// The report on how far a database is complete, what's missing, and what's waiting for that.
 import ./backlog { Backlog }
 import ./plan { Gap, Plan }
 

@@ -47,7 +47,7 @@ fn site(top: io.Folder, branch: [Text]) -> Site {
   :vacant
 }
 
-// Passes on what would happen to each article, if the change were made now. It may have no
+// Passes on what would happen to each article, if the change were made now. It mustn't have an
 // obstacle.
 pub fn Tree.each_event<E>(self, change: Change, handle: fn(Event) fails E) {
   path = change.path
