@@ -152,12 +152,7 @@ pub fn parse(text: Str) -> List<Change> {
   }
 
   var changes = List<Change>()
-  each_line(text, words => {
-    invariant every change in changes { change.is_well_formed() }
-
-    changes.push(parse_change(words))
-  })
-
+  each_line(text, words => changes.push(parse_change(words)))
   changes
 }
 

@@ -364,7 +364,6 @@ pub fn Database.recall_after(edit self, number: Int) {
 
   numbers = @received.open.keys()
   for turn, later in numbers {
-    invariant @received.has_only_recalled(old @received)
     invariant every other: Int {
       if other > number and @received.is_shelved(other) { numbers[turn..].has(other) }
     }

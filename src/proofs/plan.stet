@@ -110,7 +110,7 @@ proof fn holds_for_a_reason(
         prove stands_for(plan.steps[cause], :gap(gap), received, announced)
           and is_step_of(plan.steps[at], change)
         prove any branch in plan.steps[cause].branches { not avoids(change, branch) }
-        prove could_affect(announced, gap.first, change) by { cases gap.is_announced }
+        prove could_affect(announced, gap.first, change)
         prove gap.first < id.batch and received.lacks(gap.first)
       }
       :change(earlier) => {
