@@ -93,6 +93,10 @@ pub fn Backlog.is_shelved(self, number: Int) -> Bool { @open.get(number) is some
 
 // Returns the batch, if its changes are in memory.
 pub fn Backlog.loaded(self, number: Int) -> read Batch? {
+  claim every batch: Batch {
+    (result == batch) == (@open.get(number) == Standing.loaded(batch))
+  }
+
   :loaded(batch) = try @open.get(number) else return none
   batch
 }
@@ -310,7 +314,7 @@ pub spec fn Backlog.has_only_recalled(self, before: Backlog) -> Bool {
 
 // No later batch is shelved, so all of their changes are in memory.
 pub spec fn Backlog.has_all_after(self, number: Int) -> Bool {
-  every later: Int { later <= number or not @is_shelved(later) }
+  every later: Int { later <= number or @open.get(later) is not some(:shelved(_)) }
 }
 
 // The change belongs to a batch after `number`, and has been started, made or skipped.
